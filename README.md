@@ -1,0 +1,3 @@
+# Bridge element condition rollup
+
+Takes a bridge inspector's element notes, a line at a time. Type `help` for the commands.

@@ -1,0 +1,73 @@
+// The catalog of bridge elements, with the codes of the AASHTO element inspection manual.
+import extra/fuzzy
+
+pub table Unit  | symbol: Str {
+  square_meters | "m2"
+  meters        | "m"
+  each          | "each"
+}
+
+pub table Group | unit: Unit {
+  deck          | :square_meters
+  girder        | :meters
+  joint         | :meters
+  bearing       | :each
+  railing       | :meters
+}
+
+// Reports list elements in this order.
+pub table Element         | code: Int | group: Group {
+  concrete_deck           | 12        | :deck
+  prestressed_deck        | 13        | :deck
+  prestressed_top_flange  | 15        | :deck
+  concrete_top_flange     | 16        | :deck
+  open_grid_steel_deck    | 28        | :deck
+  filled_grid_steel_deck  | 29        | :deck
+  orthotropic_steel_deck  | 30        | :deck
+  timber_deck             | 31        | :deck
+  concrete_slab_deck      | 38        | :deck
+  timber_slab_deck        | 54        | :deck
+  other_deck              | 60        | :deck
+  steel_box_girder        | 102       | :girder
+  prestressed_box_girder  | 104       | :girder
+  concrete_box_girder     | 105       | :girder
+  other_box_girder        | 106       | :girder
+  steel_girder            | 107       | :girder
+  prestressed_girder      | 109       | :girder
+  concrete_girder         | 110       | :girder
+  timber_girder           | 111       | :girder
+  other_girder            | 112       | :girder
+  strip_seal_joint        | 300       | :joint
+  pourable_joint          | 301       | :joint
+  compression_joint       | 302       | :joint
+  sealed_assembly_joint   | 303       | :joint
+  open_joint              | 304       | :joint
+  unsealed_assembly_joint | 305       | :joint
+  other_joint             | 306       | :joint
+  elastomeric_bearing     | 310       | :bearing
+  movable_bearing         | 311       | :bearing
+  enclosed_bearing        | 312       | :bearing
+  fixed_bearing           | 313       | :bearing
+  pot_bearing             | 314       | :bearing
+  disk_bearing            | 315       | :bearing
+  other_bearing           | 316       | :bearing
+  metal_railing           | 330       | :railing
+  concrete_railing        | 331       | :railing
+  timber_railing          | 332       | :railing
+  other_railing           | 333       | :railing
+  masonry_railing         | 334       | :railing
+}
+
+pub fn Element.unit(self) -> Unit { @group.unit }
+
+// The name is one word, so that it can stand for the code in a command.
+pub fn Element.title(self) -> Text { @name.replace("_", "-") }
+
+pub fn Element.label(self) -> Text { "{@code} {@title()}" }
+
+// Returns the elements whose code and name have these letters in order, with the best match first.
+pub fn search(letters: Str) -> List<Element> {
+  labels = Element.all.map(element => element.label())
+  best = fuzzy.query(letters.lower_ascii()).best_match_indexes(labels, labels.size)
+  best.map(index => Element.all[index])
+}
