@@ -71,3 +71,38 @@ pub fn search(letters: Str) -> List<Element> {
   best = fuzzy.query(letters.lower_ascii()).best_match_indexes(labels, labels.size)
   best.map(index => Element.all[index])
 }
+
+// A word that doesn't single out one element. `candidates` are those that it could mean.
+pub data Unidentified { word: Text, candidates: List<Element> }
+
+pub Unidentified is Shown {
+  fn text(self) -> Text {
+    if @candidates.is_empty() { return "no element matches '{@word}'" }
+
+    listed = @candidates.first_items(4).map(element => element.label())
+    unlisted = @candidates.size - listed.size
+    more = if unlisted > 0 { " and {unlisted} more" } else { "" }
+    "'{@word}' could be {listed.join(", ")}{more}"
+  }
+}
+
+// Returns the element with exactly this code or name.
+pub fn named(word: Str) -> Element? {
+  name = word.lower_ascii()
+  Element.all.first_where(element => "{element.code}" == name or element.title() == name)
+}
+
+// Returns the one element that a code, a name or a few letters can mean. It never picks the best of
+// several, since a wrong pick would overwrite another element's note.
+pub fn identify(word: Str) -> Element {
+  if named(word) is some(element) { return element }
+
+  // A mistyped code mustn't match a longer one, as 17 would match 107.
+  if word.bytes.any(byte => byte.is_digit()) { fail Unidentified { word, candidates: [] } }
+
+  loose = search(word)
+  unbroken = loose.filter(element => element.title().contains(word.lower_ascii()))
+  candidates = if unbroken.is_empty() { loose } else { unbroken }
+  [element] = candidates[..] else fail Unidentified { word, candidates }
+  element
+}

@@ -33,6 +33,7 @@ fn read_lines() -> u8 {
       :nothing => {}
       :help => Console.print(commands.help)
       :quit => break
+      :enter(entry) => Console.print(reports.entry_line(entry).trim_end())
       :find(letters) => Console.print(reports.matches(letters).trim_end())
     }
   }

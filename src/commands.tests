@@ -1,0 +1,27 @@
+fn refusal(line: Str) -> Text {
+  _ = parse(line) catch e { return "{e}" }
+  "accepted"
+}
+
+test "an entry's numbers go to the states in order" {
+  :enter(entry) = parse("  12\t10.50 4 3.25 2 1.25 ") else panic("that's an entry")
+  expect entry.element == :concrete_deck
+  expect entry.figures() == Figures { total: 10.5, good: 4, fair: 3.25, poor: 2, severe: 1.25 }
+}
+
+test "each slip in an entry has its own message" {
+  expect refusal("12 100 90 10 0") == "expected ELEMENT TOTAL GOOD FAIR POOR SEVERE"
+  expect refusal("12 100 90 10 0 0 0") == "expected ELEMENT TOTAL GOOD FAIR POOR SEVERE"
+  expect refusal("12") == "expected ELEMENT TOTAL GOOD FAIR POOR SEVERE"
+  expect refusal("17 100 90 10 0 0") == "no element matches '17'"
+  expect refusal("12 100 110 -10 0 0") == "a quantity can't be negative"
+  expect refusal("12 2000000000 0 0 0 0") == "a quantity can't be more than 1,000,000,000"
+}
+
+test "a quantity is never rounded or guessed at" {
+  word = each("1O", "1e1", "9.999", "1,5", "-", ".")
+  expect refusal("12 10 {word} 0 0 0")
+    == "'{word}' isn't a quantity, which is a number with at most two decimals"
+}
+
+test "no line makes the parser panic" (line: Text) { _ = refusal(line) }
