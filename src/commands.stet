@@ -1,8 +1,16 @@
 // Turns a typed line into a command.
-import ./elements
+import ./elements { Element }
 import ./entries { Amount, Entry, Figures }
 
-pub type Command = nothing | help | quit | find(letters: Text) | enter(Entry)
+pub type Command =
+  | nothing
+  | help
+  | quit
+  | find(letters: Text)
+  | spans
+  | span(name: Text)
+  | enter(Entry)
+  | remove(Element)
 
 // A line that is no command at all.
 pub data NotUnderstood { word: Text }
@@ -12,12 +20,13 @@ pub NotUnderstood is Shown {
 }
 
 // A command that was recognized, but has a mistake in it.
-pub type Mistake = usage(Text) | not_a_quantity(Text)
+pub type Mistake = usage(Text) | not_a_quantity(Text) | unprintable_name
 
 pub Mistake is Shown {
   fn text(self) -> Text {
     match self {
       :usage(form) => "expected {form}"
+      :unprintable_name => "a span's name must be printable UTF-8"
       :not_a_quantity(word) =>
         "'{word}' isn't a quantity, which is a number with at most two decimals"
     }
@@ -27,8 +36,11 @@ pub Mistake is Shown {
 const entry_form = "ELEMENT TOTAL GOOD FAIR POOR SEVERE"
 
 pub const help = """
+    span NAME       choose a span, or start a new one
+    span            leave the span, and list them all
     {entry_form}
                     enter an element, by its code or a few letters
+    remove ELEMENT  remove an element from the span
     find LETTERS    look up element codes
     help, quit
     """
@@ -51,6 +63,21 @@ fn parse_entry(words: [Str]) -> Entry {
   })
 }
 
+// An entry begins with an element, or else has several numbers in it.
+fn looks_like_entry(words: [Str]) -> Bool {
+  [first, ..] = words else return false
+  elements.named(first) is not none or words.count(word => word.to_float() is not none) >= 3
+}
+
+fn parse_span(name: Str) -> Text {
+  // U+FFFD stands for bytes that weren't UTF-8, so two different names could come out the same.
+  if name.char_list().any(char => char.is_unsafe_to_print() or Int(char) == 0xfffd) {
+    fail Mistake.unprintable_name
+  }
+
+  name
+}
+
 pub fn parse(line: Str) -> Command {
   words = line.words().list()
   match words[..] {
@@ -58,9 +85,12 @@ pub fn parse(line: Str) -> Command {
     [first, ..] if first.starts_with("#") => :nothing
     ["help"] => :help
     ["quit"] => :quit
+    ["span"] => :spans
+    ["span", ..] => :span(parse_span(words[1..].join(" ")))
+    ["remove", name] => :remove(elements.identify(name))
+    ["remove", ..] => fail Mistake.usage("remove ELEMENT")
     ["find", ..] => :find(words[1..].join(" "))
-    [first, ..] if words.size >= 5 or elements.named(first) is not none =>
-      :enter(parse_entry(words))
+    _ if looks_like_entry(words) => :enter(parse_entry(words))
     [first, ..] => fail NotUnderstood { word: first }
   }
 }

@@ -5,7 +5,7 @@ import cli
 import io
 import system
 import ./commands
-import ./reports
+import ./session { Session }
 
 // Takes a bridge's element notes. Type help at its prompt for the commands.
 data Options {}
@@ -20,21 +20,23 @@ fn complain(exit_code: u8, message: Str) -> u8 {
 }
 
 // Carries on after a refused line, so that one run shows every slip.
-fn read_lines() -> u8 {
+fn read_lines(edit session: Session) -> u8 {
   var input = io.stdin(), line_number = 0, exit_code: u8 = 0
   while input.read_line() is some(line) {
     line_number += 1
-    command = commands.parse(line.utf8_lossy()) catch refusal {
+    {
+      command = commands.parse(line.utf8_lossy())
+      if command is :quit { break }
+      answer = session.run(command)
+      for each in answer.lines() { Console.print(each) }
+    } catch refusal {
       exit_code = complain(line_refused, "line {line_number}: {refusal}")
-      continue
-    }
 
-    match command {
-      :nothing => {}
-      :help => Console.print(commands.help)
-      :quit => break
-      :enter(entry) => Console.print(reports.entry_line(entry).trim_end())
-      :find(letters) => Console.print(reports.matches(letters).trim_end())
+      // The line may have been meant to change the span. The entries after it were written without
+      // seeing this message, and mustn't overwrite the notes of the span before.
+      if refusal is commands.NotUnderstood(_) | commands.Mistake(:unprintable_name) {
+        session.leave_span()
+      }
     }
   }
 
@@ -43,5 +45,6 @@ fn read_lines() -> u8 {
 
 fn main() -> u8 {
   _ = cli.read<Options>("rollup") catch e { return cli.report(e) }
-  read_lines() catch e { complain(could_not_go_on, "{e}") }
+  var session = Session.new()
+  read_lines(edit session) catch e { complain(could_not_go_on, "{e}") }
 }

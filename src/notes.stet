@@ -1,0 +1,63 @@
+// A bridge's notes: at most one entry for each element of each span.
+import unicode
+import ./elements { Element }
+import ./entries { Entry }
+
+pub data Note { span: Text, entry: Entry }
+
+pub fn Note.is_about(self, span: Str, element: Element) -> Bool {
+  @span == span and @entry.element == element
+}
+
+pub type Notes { pub readonly all: List<Note> = [] }
+
+pub fn Notes.new() -> Notes { Notes {} }
+
+pub fn Notes.find(self, span: Str, element: Element) -> Note? {
+  @all.first_where(note => note.is_about(span, element))
+}
+
+// Adds a note, in place of any earlier one about that element of that span.
+pub fn Notes.record(edit self, note: Note) {
+  claim @all.has(note)
+  claim every other in old @all {
+    other.is_about(note.span, note.entry.element) or @all.has(other)
+  }
+
+  if @all.find_where(each => each.is_about(note.span, note.entry.element)) is some(at) {
+    @all[at] = note
+  } else {
+    @all.push(note)
+  }
+}
+
+pub data NoSuchNote { span: Text, element: Element }
+
+pub NoSuchNote is Shown {
+  fn text(self) -> Text { "span {@span} has no note on {@element.label()}" }
+}
+
+pub fn Notes.remove(edit self, span: Str, element: Element) {
+  claim not @all.any(note => note.is_about(span, element))
+  claim every other in old @all { other.is_about(span, element) or @all.has(other) }
+
+  if @find(span, element) is none { fail NoSuchNote { span, element } }
+  @all.retain(note => not note.is_about(span, element))
+}
+
+// Numbered spans come first, in order, and then the others in the order of their notes.
+pub fn Notes.spans(self) -> List<Text> {
+  names = Set.of(@all.map(note => note.span)).keys()
+  names.sorted_by(name => name.to_int() else Int.max_value())
+}
+
+// Returns the span's name as the notes already spell it, so that "North" and "north" are one span.
+pub fn Notes.spelling(self, span: Str) -> Text {
+  key = unicode.name_key(span)
+  @spans().first_where(name => unicode.name_key(name) == key) else span
+}
+
+// Returns a span's notes in order of element code.
+pub fn Notes.of_span(self, span: Str) -> List<Note> {
+  @all.filter(note => note.span == span).sorted_by(note => note.entry.element.code)
+}
