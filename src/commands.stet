@@ -11,6 +11,7 @@ pub type Command =
   | span(name: Text)
   | enter(Entry)
   | remove(Element)
+  | rollup
 
 // A line that is no command at all.
 pub data NotUnderstood { word: Text }
@@ -42,6 +43,7 @@ pub const help = """
                     enter an element, by its code or a few letters
     remove ELEMENT  remove an element from the span
     find LETTERS    look up element codes
+    rollup          total each span and the whole bridge
     help, quit
     """
 
@@ -89,6 +91,7 @@ pub fn parse(line: Str) -> Command {
     ["span", ..] => :span(parse_span(words[1..].join(" ")))
     ["remove", name] => :remove(elements.identify(name))
     ["remove", ..] => fail Mistake.usage("remove ELEMENT")
+    ["rollup"] => :rollup
     ["find", ..] => :find(words[1..].join(" "))
     _ if looks_like_entry(words) => :enter(parse_entry(words))
     [first, ..] => fail NotUnderstood { word: first }

@@ -92,3 +92,34 @@ test "entries after a garbled span line don't land on the span before" with scen
     expect outcome.stderr.ends_with("rollup: line 4: choose a span first, as in: span 1\n")
   })
 }
+
+const two_spans = """
+    span 1
+    12 300 240 60 0 0
+    310 8 4 2 2 0
+    span 2
+    12 100.5 0.5 50 25 25
+
+    """
+
+test "the rollup totals each span and the whole bridge" with scenarios {
+  with_tool(() => {
+    expect answer("rollup") == "There are no notes yet.\n"
+    expect answer(two_spans + "rollup").ends_with("""
+        Span 1: health index 87.2
+        Element                  Unit   Total    Good   Fair  Poor  Severe  Health
+        12 concrete-deck         m2    300.00  240.00  60.00  0.00    0.00    93.3
+        310 elastomeric-bearing  each    8.00    4.00   2.00  2.00    0.00    75.0
+
+        Span 2: health index 42.0
+        Element           Unit   Total  Good   Fair   Poor  Severe  Health
+        12 concrete-deck  m2    100.50  0.50  50.00  25.00   25.00    42.0
+
+        Whole bridge: health index 78.6
+        Element                  Unit   Total    Good    Fair   Poor  Severe  Health
+        12 concrete-deck         m2    400.50  240.50  110.00  25.00   25.00    80.4
+        310 elastomeric-bearing  each    8.00    4.00    2.00   2.00    0.00    75.0
+
+        """)
+  })
+}

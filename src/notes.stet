@@ -2,12 +2,16 @@
 import unicode
 import ./elements { Element }
 import ./entries { Entry }
+import ./health { Part }
+import ./states { States }
 
 pub data Note { span: Text, entry: Entry }
 
 pub fn Note.is_about(self, span: Str, element: Element) -> Bool {
   @span == span and @entry.element == element
 }
+
+pub fn Note.part(self) -> Part { Part { element: @entry.element, states: States.of(@entry) } }
 
 pub type Notes { pub readonly all: List<Note> = [] }
 

@@ -1,8 +1,12 @@
 // Lays out what the program prints. Each report ends with a newline.
 import unicode
-import ./elements
+import ./elements { Element }
 import ./entries { Entry, short }
+import ./health { Health, Part, Weights }
 import ./notes { Note, Notes }
+import ./states { States }
+
+const no_notes = "There are no notes yet.\n"
 
 pub fn matches(letters: Str) -> Text {
   found = elements.search(letters)
@@ -29,7 +33,7 @@ pub fn recorded(note: Note, replaced: Note?) -> Text {
 }
 
 pub fn spans(notes: Notes) -> Text {
-  if notes.all.is_empty() { return "There are no notes yet.\n" }
+  if notes.all.is_empty() { return no_notes }
   notes.spans().map(span => "Span {span}\n").join("")
 }
 
@@ -39,4 +43,44 @@ pub fn span_notes(notes: Notes, span: Str) -> Text {
 
   lines = found.map(note => "  {note.entry.element.label()}, {quantities(note.entry)}\n")
   "Span {span}\n" + lines.join("")
+}
+
+const state_headings: List<Text> = ["Total", "Good", "Fair", "Poor", "Severe", "Health"]
+
+fn state_cells(states: States) -> List<Text> {
+  figures = states.rounded()
+  amounts = [figures.total, figures.good, figures.fair, figures.poor, figures.severe]
+  amounts.map(amount => amount.text()) + [health.of_element(states).text()]
+}
+
+// Lays out rows that have two cells of text, and then the cells of `state_cells`.
+fn state_table(headings: List<Text>, rows: [List<Text>]) -> Text {
+  alignments: List<unicode.Align> = [:left, :left, :right, :right, :right, :right, :right, :right]
+  unicode.format_table([headings + state_headings] + rows, alignments)
+}
+
+fn elements_in(parts: [Part]) -> List<Element> {
+  Element.all.filter(element => parts.any(part => part.element == element))
+}
+
+fn index_of(notes: [Note], weights: Weights) -> Health {
+  health.index(notes.map(note => note.part()), weights) else panic("there's a note to report on")
+}
+
+fn totals(title: Str, notes: [Note], weights: Weights) -> Text {
+  parts = notes.map(note => note.part())
+  rows = elements_in(parts).map(element => {
+    names: List<Text> = [element.label(), element.unit().symbol]
+    names + state_cells(health.pool(parts, element))
+  })
+
+  "{title}: health index {index_of(notes, weights)}\n" + state_table(["Element", "Unit"], rows)
+}
+
+pub fn rollup(notes: Notes, weights: Weights) -> Text {
+  if notes.all.is_empty() { return no_notes }
+
+  var sections = notes.spans().map(span => totals("Span {span}", notes.of_span(span), weights))
+  sections.push(totals("Whole bridge", notes.all, weights))
+  sections.join("\n")
 }

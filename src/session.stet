@@ -1,6 +1,7 @@
 // Carries out an inspector's commands.
 import ./commands { Command }
 import ./entries { Entry }
+import ./health { Weights }
 import ./notes { Note, Notes }
 import ./reports
 
@@ -43,6 +44,7 @@ pub fn Session.run(edit self, command: Command) -> Text {
       reports.spans(@notes)
     }
     :span(name) => @choose_span(name)
+    :rollup => reports.rollup(@notes, Weights {})
     :enter(entry) => @enter(entry)
     :remove(element) => {
       span = @chosen_span()

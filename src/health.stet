@@ -1,0 +1,71 @@
+// Totals of elements, and the health index that's formed from them.
+import ./elements { Element }
+import ./states { States }
+
+pub type Points = Decimal(1)
+pub type Health = Points where 0 <= it <= 100
+pub type Importance = Int where 1 <= it <= 1000
+
+// One element of one span.
+pub data Part { element: Element, states: States }
+
+// The importance of each element that doesn't have its group's.
+pub data Weights { overrides: Map<Element, Importance> = Map() }
+
+table default_importance(group: elements.Group) -> Importance {
+  :girder  => 10
+  :deck    => 8
+  :bearing => 4
+  :joint   => 2
+  :railing => 1
+}
+
+pub fn Weights.of(self, element: Element) -> Importance {
+  @overrides.get(element) else default_importance(element.group)
+}
+
+// Adds up the parts that are of this element.
+pub fn pool(parts: [Part], element: Element) -> States {
+  var sum = States.empty()
+  for part in parts {
+    if part.element == element { sum = sum.plus(part.states) }
+  }
+
+  sum
+}
+
+// Scores are kept much finer than they're printed, so that only the last step's rounding shows.
+const score_per_tenth = 3_000_000
+
+// Good counts in full, fair as two thirds, poor as one third and severe as nothing.
+fn score(states: States) -> i128 {
+  require states.total() > 0
+
+  thirds = 3 * states.good + 2 * states.fair + states.poor
+  thirds * (1000 * score_per_tenth / 3) / states.total()
+}
+
+fn weighted_mean(weighted_scores: i128, weight: i128) -> Health {
+  Points.units(Int((weighted_scores / weight + score_per_tenth / 2) / score_per_tenth))
+}
+
+pub fn of_element(states: States) -> Health {
+  require states.total() > 0
+
+  weighted_mean(score(states), 1)
+}
+
+// Returns the mean health of the elements that are present, weighted by importance, or none if
+// there are none. Each element is pooled first, so a long span counts for more than a short one.
+pub fn index(parts: [Part], weights: Weights) -> Health? {
+  var weighted_scores: i128 = 0, weight: i128 = 0
+  for element in Element.all {
+    pooled = pool(parts, element)
+    if pooled.total() > 0 {
+      weighted_scores += weights.of(element) * score(pooled)
+      weight += weights.of(element)
+    }
+  }
+
+  if weight == 0 { none } else { weighted_mean(weighted_scores, weight) }
+}
