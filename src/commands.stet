@@ -1,4 +1,5 @@
 // Turns a typed line into a command.
+import time { Date }
 import ./elements { Element }
 import ./entries { Amount, Entry, Figures }
 
@@ -11,7 +12,8 @@ pub type Command =
   | span(name: Text)
   | enter(Entry)
   | remove(Element)
-  | rollup
+  | rollup(past: Date?)
+  | history
 
 // A line that is no command at all.
 pub data NotUnderstood { word: Text }
@@ -44,6 +46,8 @@ pub const help = """
     remove ELEMENT  remove an element from the span
     find LETTERS    look up element codes
     rollup          total each span and the whole bridge
+    history         list the past sessions
+    rollup DATE     total a past session
     help, quit
     """
 
@@ -91,7 +95,9 @@ pub fn parse(line: Str) -> Command {
     ["span", ..] => :span(parse_span(words[1..].join(" ")))
     ["remove", name] => :remove(elements.identify(name))
     ["remove", ..] => fail Mistake.usage("remove ELEMENT")
-    ["rollup"] => :rollup
+    ["rollup"] => :rollup(none)
+    ["rollup", date] => :rollup(Date.parse(date) else fail Mistake.usage("rollup YYYY-MM-DD"))
+    ["history"] => :history
     ["find", ..] => :find(words[1..].join(" "))
     _ if looks_like_entry(words) => :enter(parse_entry(words))
     [first, ..] => fail NotUnderstood { word: first }

@@ -1,4 +1,5 @@
 // One element's quantities, as an inspector enters them, and the check that they must pass.
+import json { Json }
 import ./elements { Element }
 
 pub type Amount = Decimal(2)
@@ -21,6 +22,10 @@ pub type Entry {
 }
   claim @good + @fair + @poor + @severe == @total
   claim @total > 0
+  claim @element.unit() != :each or [@good, @fair, @poor, @severe].all(each => is_whole(each))
+
+// Reading an entry from a file tests the claims above.
+pub Entry is Json
 
 pub type Slip = negative | too_large | no_total | not_whole | wrong_sum(sum: Amount, total: Amount)
 

@@ -1,22 +1,32 @@
-// rollup
+// rollup BRIDGE
 //
 // Reads an inspector's commands a line at a time, and prints the answer to each.
 import cli
 import io
 import system
+import time { Date }
+import zone
+import ./archive { Archive }
 import ./commands
 import ./session { Session }
 
 // Takes a bridge's element notes. Type help at its prompt for the commands.
-data Options {}
+data Options {
+  bridge: cli.File,  // the folder that keeps this bridge's sessions
+  date: Date?,       // the day of the inspection, if it wasn't today
+}
 
-Options is cli.Cli
+Options is cli.Cli { bridge as "BRIDGE", date as "--date YYYY-MM-DD" }
 
 const line_refused: u8 = 1
 const could_not_go_on: u8 = 2
 
 fn complain(exit_code: u8, message: Str) -> u8 {
   io.report(exit_code, "rollup: {system.unquoted_line(message)}")
+}
+
+fn show(text: Str) {
+  for line in text.lines() { Console.print(line) }
 }
 
 // Carries on after a refused line, so that one run shows every slip.
@@ -27,9 +37,12 @@ fn read_lines(edit session: Session) -> u8 {
     {
       command = commands.parse(line.utf8_lossy())
       if command is :quit { break }
-      answer = session.run(command)
-      for each in answer.lines() { Console.print(each) }
+      show(session.run(command))
     } catch refusal {
+      if refusal is io.Error(_) | archive.Damaged(_) {
+        return complain(could_not_go_on, "line {line_number}: {refusal}")
+      }
+
       exit_code = complain(line_refused, "line {line_number}: {refusal}")
 
       // The line may have been meant to change the span. The entries after it were written without
@@ -43,8 +56,19 @@ fn read_lines(edit session: Session) -> u8 {
   exit_code
 }
 
+fn run(options: Options) -> u8 {
+  today = zone.local(system.time_zone()).to_local(Clock.now()).date
+  date = options.date else today
+
+  // A session in the future would lock out every real one until then.
+  if date > today { return complain(could_not_go_on, "{date} is in the future") }
+
+  var session = Session.new(Archive { folder: options.bridge.path() }, date)
+  show(session.greeting())
+  read_lines(edit session)
+}
+
 fn main() -> u8 {
-  _ = cli.read<Options>("rollup") catch e { return cli.report(e) }
-  var session = Session.new()
-  read_lines(edit session) catch e { complain(could_not_go_on, "{e}") }
+  options = cli.read<Options>("rollup") catch e { return cli.report(e) }
+  run(options) catch e { complain(could_not_go_on, "{e}") }
 }

@@ -1,31 +1,36 @@
 // These tests run the real main on a simulated machine.
-import server/scenarios { CommandResult, run_command }
+import server/scenarios {
+  CommandResult, check_all_or_nothing, check_concurrent, read_file, run_command, write_file,
+}
+
+const first_day = "bridge --date 1999-05-04"
+const second_day = "bridge --date 2001-06-01"
 
 fn with_tool(scene: fn()) { scenarios.run(main, autostart: false, scene) }
 
 test "find lists the matching codes" with scenarios {
   with_tool(() => {
-    expect run_command("", input: "# a comment\n\nfind elastom\nfind xyz\nquit\nfind deck\n")
-      == CommandResult { stdout: "310  elastomeric-bearing  each\nNo element matches.\n" }
+    expect answer("# a comment\n\nfind elastom\nfind xyz\nquit\nfind deck\n")
+      == "310  elastomeric-bearing  each\nNo element matches.\n"
   })
 }
 
 test "a line that isn't understood is reported, and the run goes on" with scenarios {
   with_tool(() => {
-    expect run_command("", input: "fnid deck\nfind elastom\n") == CommandResult {
+    expect run_command(first_day, input: "fnid deck\nfind elastom\n") == CommandResult {
       exit_code: 1,
-      stdout: "310  elastomeric-bearing  each\n",
+      stdout: "Session of 1999-05-04, the first for this bridge.\n310  elastomeric-bearing  each\n",
       stderr: "rollup: line 1: 'fnid' isn't a command; type help to list them\n",
     }
   })
 }
 
-// Runs these lines, none of which may be refused, and returns what they print.
-fn answer(input: Str) -> Text {
-  outcome = run_command("", input: input)
+// Runs these lines, none of which may be refused, and returns what follows the greeting.
+fn answer(input: Str, arguments: Str = first_day) -> Text {
+  outcome = run_command(arguments, input: input)
   expect outcome.stderr == ""
   expect outcome.exit_code == 0
-  outcome.stdout
+  outcome.stdout.cut('\n').1 else panic("there's a greeting")
 }
 
 test "an entry replaces the span's note on that element, and no other" with scenarios {
@@ -72,7 +77,8 @@ test "numbered spans are listed in order" with scenarios {
 
 test "a refused entry leaves the notes as they were" with scenarios {
   with_tool(() => {
-    outcome = run_command("", input: "span 1\n12 9 9 0 0 0\n12 9 5 5 0 0\nremove 13\nspan 1\n")
+    outcome =
+      run_command(first_day, input: "span 1\n12 9 9 0 0 0\n12 9 5 5 0 0\nremove 13\nspan 1\n")
     expect outcome.exit_code == 1
     expect outcome.stdout.ends_with(
       "\n  12 concrete-deck, 9 m2: good 9, fair 0, poor 0, severe 0\n"
@@ -88,7 +94,7 @@ test "a refused entry leaves the notes as they were" with scenarios {
 test "entries after a garbled span line don't land on the span before" with scenarios {
   with_tool(() => {
     garbled = each("spna 2", "span \u{1b}[2J", "spna 2 of the north approach", "span")
-    outcome = run_command("", input: "span 1\n12 9 9 0 0 0\n{garbled}\n12 5 5 0 0 0\n")
+    outcome = run_command(first_day, input: "span 1\n12 9 9 0 0 0\n{garbled}\n12 5 5 0 0 0\n")
     expect outcome.stderr.ends_with("rollup: line 4: choose a span first, as in: span 1\n")
   })
 }
@@ -121,5 +127,91 @@ test "the rollup totals each span and the whole bridge" with scenarios {
         310 elastomeric-bearing  each    8.00    4.00    2.00   2.00    0.00    75.0
 
         """)
+  })
+}
+
+test "a session starts from the last one's notes, and leaves that one as it was" with scenarios {
+  with_tool(() => {
+    first_rollup = answer(two_spans) + answer("rollup")
+    first_file = read_file("bridge/1999-05-04.json")
+    expect run_command(second_day, input: "span 1\n12 300 0 300 0 0\nspan 1\nhistory").stdout == """
+        Session of 2001-06-01, starting from 3 notes of 1999-05-04.
+        Span 1
+          12 concrete-deck, 300 m2: good 240, fair 60, poor 0, severe 0 (from 1999-05-04)
+          310 elastomeric-bearing, 8 each: good 4, fair 2, poor 2, severe 0 (from 1999-05-04)
+        Span 1: 12 concrete-deck, 300 m2: good 0, fair 300, poor 0, severe 0
+          was 300 m2: good 240, fair 60, poor 0, severe 0
+        Span 1
+          12 concrete-deck, 300 m2: good 0, fair 300, poor 0, severe 0
+          310 elastomeric-bearing, 8 each: good 4, fair 2, poor 2, severe 0 (from 1999-05-04)
+        1999-05-04  health index 78.6, 3 notes, 3 entered that day
+        2001-06-01  health index 65.3, 3 notes, 1 entered that day
+
+        """
+    expect answer("rollup", second_day).ends_with("carried over from before 2001-06-01: 2 of 3\n")
+    expect answer("rollup 1999-05-04", second_day) == answer("rollup", first_day)
+    expect first_rollup.ends_with(answer("rollup", first_day))
+
+    refused = run_command(first_day, input: "span 1\nremove 12\nrollup 2000-01-01")
+    expect refused.stderr == """
+        rollup: line 2: this session can't be changed, as there's a later one, of 2001-06-01
+        rollup: line 3: there's no session of 2000-01-01; type history to list them
+
+        """
+    expect read_file("bridge/1999-05-04.json") == first_file
+  })
+}
+
+test "a session whose notes were all removed is still a session" with scenarios {
+  with_tool(() => {
+    _ = answer("span 1\n12 1 1 0 0 0")
+    _ = answer("span 1\nremove 12", second_day)
+    expect answer("history\nrollup", second_day)
+      .ends_with("2001-06-01  no notes\nThere are no notes yet.\n")
+  })
+}
+
+test "a date in the future is refused" with scenarios {
+  with_tool(() => {
+    expect run_command("bridge --date 2999-01-01")
+      == CommandResult { exit_code: 2, stderr: "rollup: 2999-01-01 is in the future\n" }
+  })
+}
+
+test "a damaged session is reported, and never replaced" with scenarios {
+  with_tool(() => {
+    _ = answer(two_spans)
+    sound = read_file("bridge/1999-05-04.json") else panic("the session was saved")
+    damaged = each(
+      sound.replace("240.00", "241.00"),
+      sound.replace(`"span": "2"`, `"span": "1"`),
+      sound.replace("4.00", "4.50").replace(`"fair": 2.00`, `"fair": 1.50`),
+      sound.trim_suffix("}\n"),
+    )
+    write_file("bridge/1999-05-04.json", damaged)
+
+    outcome = run_command(first_day, input: "span 3\n12 1 1 0 0 0")
+    expect outcome.exit_code == 2
+    expect outcome.stderr.starts_with("rollup: the session file 1999-05-04.json is damaged: ")
+    expect read_file("bridge/1999-05-04.json") == damaged
+  })
+}
+
+test "whatever fails, an entry is saved whole or not at all" with scenarios {
+  with_tool(() => {
+    _ = answer(two_spans)
+    check_all_or_nothing(each(first_day, second_day), input: "span 1\n12 300 0 300 0 0\n")
+  })
+}
+
+test "two inspectors at once lose none of each other's notes" with scenarios {
+  with_tool(() => {
+    _ = answer(two_spans)
+    check_concurrent(
+      each(first_day, second_day),
+      second_day,
+      first_input: "span 1\n12 300 0 300 0 0\n",
+      second_input: "span 2\n330 40 40 0 0 0\n",
+    )
   })
 }

@@ -1,11 +1,12 @@
 // A bridge's notes: at most one entry for each element of each span.
+import time { Date }
 import unicode
 import ./elements { Element }
 import ./entries { Entry }
 import ./health { Part }
 import ./states { States }
 
-pub data Note { span: Text, entry: Entry }
+pub data Note { span: Text, entered: Date, entry: Entry }
 
 pub fn Note.is_about(self, span: Str, element: Element) -> Bool {
   @span == span and @entry.element == element
@@ -16,6 +17,12 @@ pub fn Note.part(self) -> Part { Part { element: @entry.element, states: States.
 pub type Notes { pub readonly all: List<Note> = [] }
 
 pub fn Notes.new() -> Notes { Notes {} }
+
+// Returns none if two of the notes are about the same element of the same span.
+pub fn Notes.of(take all: List<Note>) -> Notes? {
+  subjects = Set.of(all.map(note => (note.span, note.entry.element)))
+  if subjects.size == all.size { Notes { all } } else { none }
+}
 
 pub fn Notes.find(self, span: Str, element: Element) -> Note? {
   @all.first_where(note => note.is_about(span, element))

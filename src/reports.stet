@@ -1,4 +1,5 @@
 // Lays out what the program prints. Each report ends with a newline.
+import time { Date }
 import unicode
 import ./elements { Element }
 import ./entries { Entry, short }
@@ -37,11 +38,15 @@ pub fn spans(notes: Notes) -> Text {
   notes.spans().map(span => "Span {span}\n").join("")
 }
 
-pub fn span_notes(notes: Notes, span: Str) -> Text {
+pub fn span_notes(notes: Notes, span: Str, date: Date) -> Text {
   found = notes.of_span(span)
   if found.is_empty() { return "Span {span} has no notes yet.\n" }
 
-  lines = found.map(note => "  {note.entry.element.label()}, {quantities(note.entry)}\n")
+  lines = found.map(note => {
+    origin = if note.entered == date { "" } else { " (from {note.entered})" }
+    "  {note.entry.element.label()}, {quantities(note.entry)}{origin}\n"
+  })
+
   "Span {span}\n" + lines.join("")
 }
 
@@ -77,10 +82,25 @@ fn totals(title: Str, notes: [Note], weights: Weights) -> Text {
   "{title}: health index {index_of(notes, weights)}\n" + state_table(["Element", "Unit"], rows)
 }
 
-pub fn rollup(notes: Notes, weights: Weights) -> Text {
+fn carried_over(notes: Notes, date: Date) -> Text? {
+  count = notes.all.count(note => note.entered != date)
+  if count == 0 { return none }
+  "Notes carried over from before {date}: {count} of {notes.all.size}\n"
+}
+
+pub fn rollup(notes: Notes, date: Date, weights: Weights) -> Text {
   if notes.all.is_empty() { return no_notes }
 
   var sections = notes.spans().map(span => totals("Span {span}", notes.of_span(span), weights))
   sections.push(totals("Whole bridge", notes.all, weights))
+  if carried_over(notes, date) is some(line) { sections.push(line) }
   sections.join("\n")
+}
+
+pub fn session_summary(notes: Notes, date: Date, weights: Weights) -> Text {
+  if notes.all.is_empty() { return "{date}  no notes\n" }
+
+  entered = notes.all.count(note => note.entered == date)
+  count = notes.all.size.with_noun("note", "notes")
+  "{date}  health index {index_of(notes.all, weights)}, {count}, {entered} entered that day\n"
 }

@@ -1,36 +1,80 @@
-// Carries out an inspector's commands.
+// Carries out an inspector's commands. Each one reads the saved notes afresh, since another
+// inspector may be working on the same bridge.
+import time { Date }
+import ./archive { Archive }
 import ./commands { Command }
+import ./elements { Element }
 import ./entries { Entry }
 import ./health { Weights }
 import ./notes { Note, Notes }
 import ./reports
 
-pub type Session { pub readonly span: Text? = none, notes: Notes }
+pub type Session { archive: Archive, date: Date, pub readonly span: Text? = none }
 
-pub data NoSpan {}
+pub type Refusal = no_span | no_session(Date)
 
-pub NoSpan is Shown {
-  fn text(self) -> Text { "choose a span first, as in: span 1" }
+pub Refusal is Shown {
+  fn text(self) -> Text {
+    match self {
+      :no_span => "choose a span first, as in: span 1"
+      :no_session(date) => "there's no session of {date}; type history to list them"
+    }
+  }
 }
 
-pub fn Session.new() -> Session { Session { notes: Notes.new() } }
+pub fn Session.new(take archive: Archive, date: Date) -> Session { Session { archive, date } }
+
+pub fn Session.notes(self) -> Notes { @archive.recall(@date) }
+
+pub fn Session.greeting(self) -> Text {
+  latest = @archive.latest(@date) else return "Session of {@date}, the first for this bridge.\n"
+  count = @archive.load(latest).all.size
+  "Session of {@date}, starting from {count.with_noun("note", "notes")} of {latest}.\n"
+}
 
 pub fn Session.leave_span(edit self) { @span = none }
 
-fn Session.chosen_span(self) -> Text { @span else fail NoSpan {} }
+fn Session.chosen_span(self) -> Text { @span else fail Refusal.no_span }
 
 fn Session.choose_span(edit self, name: Str) -> Text {
-  span = @notes.spelling(name)
+  @leave_span()
+  notes = @notes()
+  span = notes.spelling(name)
   @span = span
-  reports.span_notes(@notes, span)
+  reports.span_notes(notes, span, @date)
 }
 
-fn Session.enter(edit self, entry: Entry) -> Text {
+fn Session.enter(self, entry: Entry) -> Text {
+  // An entry is confirmed only once it's saved.
+  claim if succeeds { Archive.change returned _ }
+
   span = @chosen_span()
-  replaced = @notes.find(span, entry.element)
-  note = Note { span, entry }
-  @notes.record(note)
-  reports.recorded(note, replaced)
+  var answer = ""
+  @archive.change(@date, notes => {
+    note = Note { span: notes.spelling(span), entered: @date, entry }
+    answer = reports.recorded(note, notes.find(note.span, entry.element))
+    notes.record(note)
+  })
+
+  answer
+}
+
+fn Session.remove(self, element: Element) -> Text {
+  span = @chosen_span()
+  @archive.change(@date, notes => notes.remove(notes.spelling(span), element))
+  "Span {span}: removed {element.label()}\n"
+}
+
+fn Session.rollup(self, past: Date?) -> Text {
+  date = past else return reports.rollup(@notes(), @date, Weights {})
+  if not @archive.dates().has(date) { fail Refusal.no_session(date) }
+  reports.rollup(@archive.load(date), date, Weights {})
+}
+
+fn Session.history(self) -> Text {
+  dates = @archive.dates()
+  if dates.is_empty() { return "There are no sessions yet.\n" }
+  dates.map(date => reports.session_summary(@archive.load(date), date, Weights {})).join("")
 }
 
 // Returns what to print.
@@ -41,15 +85,12 @@ pub fn Session.run(edit self, command: Command) -> Text {
     :find(letters) => reports.matches(letters)
     :spans => {
       @leave_span()
-      reports.spans(@notes)
+      reports.spans(@notes())
     }
     :span(name) => @choose_span(name)
-    :rollup => reports.rollup(@notes, Weights {})
     :enter(entry) => @enter(entry)
-    :remove(element) => {
-      span = @chosen_span()
-      @notes.remove(span, element)
-      "Span {span}: removed {element.label()}\n"
-    }
+    :remove(element) => @remove(element)
+    :rollup(past) => @rollup(past)
+    :history => @history()
   }
 }

@@ -1,0 +1,60 @@
+// A bridge's saved sessions: a folder with a file such as 2027-01-07.json for each day on which the
+// notes changed. Each file holds all of the notes as they stood at the end of that day.
+import io
+import json { Json }
+import time { Date }
+import ./notes { Note, Notes }
+
+pub data Archive { folder: Path }
+
+data SessionFile { notes: List<Note> }
+SessionFile is Json { is_saved = true }
+
+pub data Damaged { date: Date, reason: Text }
+
+pub Damaged is Shown {
+  fn text(self) -> Text { "the session file {@date}.json is damaged: {@reason}" }
+}
+
+pub data Superseded { latest: Date }
+
+pub Superseded is Shown {
+  fn text(self) -> Text {
+    "this session can't be changed, as there's a later one, of {@latest}"
+  }
+}
+
+fn Archive.file(self, date: Date) -> Path { "{@folder}/{date}.json" }
+
+// Returns the dates of the sessions, oldest first.
+pub fn Archive.dates(self) -> List<Date> {
+  names = io.list_names(@folder) catch io.Error { reason: :missing, .. } { return [] }
+  names.filter_map(name => Date.parse(try name.strip_suffix(".json"))).sorted()
+}
+
+// Returns the date of the last session on or before this one.
+pub fn Archive.latest(self, date: Date) -> Date? { @dates().last_where(each => each <= date) }
+
+pub fn Archive.load(self, date: Date) -> Notes {
+  contents = io.read(@file(date))
+  saved = json.decode_saved<SessionFile>(contents) catch e { fail Damaged { date, reason: "{e}" } }
+  Notes.of(saved.notes) else fail Damaged { date, reason: "an element of a span has two notes" }
+}
+
+// Returns the notes as they stood on this date.
+pub fn Archive.recall(self, date: Date) -> Notes { @load(@latest(date) else return Notes.new()) }
+
+fn Archive.save(self, date: Date, notes: Notes) {
+  io.save(@file(date), json.pretty(json.encode(SessionFile { notes: notes.all })) + "\n")
+}
+
+// Changes the latest notes, and saves them as this date's session. Other runs wait meanwhile.
+pub fn Archive.change<E>(self, date: Date, apply: fn(edit Notes) fails E) {
+  io.make_folders(@folder)
+  _lock = io.lock("{@folder}/")
+  if @dates().last() is some(latest) and latest > date { fail Superseded { latest } }
+
+  var notes = @recall(date)
+  apply(edit notes)
+  @save(date, notes)
+}
