@@ -8,15 +8,19 @@ import time { Date }
 import zone
 import ./archive { Archive }
 import ./commands
+import ./owner { Policy }
 import ./session { Session }
 
 // Takes a bridge's element notes. Type help at its prompt for the commands.
 data Options {
   bridge: cli.File,  // the folder that keeps this bridge's sessions
+  owner: cli.File?,  // the owner's transition tables, importance and repair trigger
   date: Date?,       // the day of the inspection, if it wasn't today
 }
 
-Options is cli.Cli { bridge as "BRIDGE", date as "--date YYYY-MM-DD" }
+Options is cli.Cli {
+  bridge as "BRIDGE", owner as "--owner FILE", date as "--date YYYY-MM-DD"
+}
 
 const line_refused: u8 = 1
 const could_not_go_on: u8 = 2
@@ -56,6 +60,11 @@ fn read_lines(edit session: Session) -> u8 {
   exit_code
 }
 
+fn read_policy(file: cli.File?) -> Policy {
+  named = file else return Policy {}
+  owner.parse(io.read_text(named.path()))
+}
+
 fn run(options: Options) -> u8 {
   today = zone.local(system.time_zone()).to_local(Clock.now()).date
   date = options.date else today
@@ -63,7 +72,11 @@ fn run(options: Options) -> u8 {
   // A session in the future would lock out every real one until then.
   if date > today { return complain(could_not_go_on, "{date} is in the future") }
 
-  var session = Session.new(Archive { folder: options.bridge.path() }, date)
+  policy = read_policy(options.owner) catch owner.BadLine(bad) {
+    return complain(could_not_go_on, "the owner's file, {bad}")
+  }
+
+  var session = Session.new(Archive { folder: options.bridge.path() }, date, policy)
   show(session.greeting())
   read_lines(edit session)
 }

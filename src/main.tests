@@ -215,3 +215,25 @@ test "two inspectors at once lose none of each other's notes" with scenarios {
     )
   })
 }
+
+const with_owner = "{first_day} --owner owner.txt"
+
+test "the owner's importance weights the index" with scenarios {
+  with_tool(() => {
+    write_file("owner.txt", "importance 310 8\n")
+    expect answer(two_spans + "rollup", with_owner).contains("Whole bridge: health index 77.7\n")
+  })
+}
+
+test "a bad or missing owner's file stops the program before any entry" with scenarios {
+  with_tool(() => {
+    expect run_command(with_owner, input: two_spans)
+      == CommandResult { exit_code: 2, stderr: "rollup: \"owner.txt\": no such file or folder\n" }
+
+    write_file("owner.txt", "table 12\n1000 0 0 0\n0 1000 0 0\n0 0 1000 0\n1000 0 0 0\n")
+    expect run_command(with_owner, input: two_spans) == CommandResult {
+      exit_code: 2,
+      stderr: "rollup: the owner's file, line 5: the row for severe moves quantity to a better state\n",
+    }
+  })
+}

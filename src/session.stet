@@ -5,11 +5,11 @@ import ./archive { Archive }
 import ./commands { Command }
 import ./elements { Element }
 import ./entries { Entry }
-import ./health { Weights }
 import ./notes { Note, Notes }
+import ./owner { Policy }
 import ./reports
 
-pub type Session { archive: Archive, date: Date, pub readonly span: Text? = none }
+pub type Session { archive: Archive, date: Date, policy: Policy, pub readonly span: Text? = none }
 
 pub type Refusal = no_span | no_session(Date)
 
@@ -22,7 +22,9 @@ pub Refusal is Shown {
   }
 }
 
-pub fn Session.new(take archive: Archive, date: Date) -> Session { Session { archive, date } }
+pub fn Session.new(take archive: Archive, date: Date, take policy: Policy) -> Session {
+  Session { archive, date, policy }
+}
 
 pub fn Session.notes(self) -> Notes { @archive.recall(@date) }
 
@@ -66,15 +68,15 @@ fn Session.remove(self, element: Element) -> Text {
 }
 
 fn Session.rollup(self, past: Date?) -> Text {
-  date = past else return reports.rollup(@notes(), @date, Weights {})
+  date = past else return reports.rollup(@notes(), @date, @policy.weights)
   if not @archive.dates().has(date) { fail Refusal.no_session(date) }
-  reports.rollup(@archive.load(date), date, Weights {})
+  reports.rollup(@archive.load(date), date, @policy.weights)
 }
 
 fn Session.history(self) -> Text {
   dates = @archive.dates()
   if dates.is_empty() { return "There are no sessions yet.\n" }
-  dates.map(date => reports.session_summary(@archive.load(date), date, Weights {})).join("")
+  dates.map(date => reports.session_summary(@archive.load(date), date, @policy.weights)).join("")
 }
 
 // Returns what to print.

@@ -1,0 +1,50 @@
+const rows = "900 90 10 0\n0 950 50 0\n0 0 800 200\n0 0 0 1000\n"
+
+fn problem(text: Str) -> Text {
+  _ = parse(text) catch e { return "{e}" }
+  "accepted"
+}
+
+test "a file sets tables, importance and the trigger" {
+  policy =
+    parse("# ours\r\ntrigger 72.5\r\n\r\nimportance 12 20  # decks\ntable 12 timber-deck\n{rows}")
+  expect policy.trigger == 72.5
+  expect policy.weights.of(:concrete_deck) == 20
+  expect policy.weights.of(:timber_deck) == 8
+  expect policy.tables.keys() == [:concrete_deck, :timber_deck]
+  expect policy.tables.get(:timber_deck)?.rows
+    == [[900, 90, 10, 0], [0, 950, 50, 0], [0, 0, 800, 200], [0, 0, 0, 1000]]
+}
+
+test "a bad row is refused, with its line" {
+  expect problem("table 12\n" + rows.replace("950", "949"))
+    == "line 3: the row for fair sums to 999, and must sum to 1000"
+  expect problem("table 12\n" + rows.replace("0 0 800", "0 1 799"))
+    == "line 4: the row for poor moves quantity to a better state"
+  expect problem("table 12\n" + rows.replace("90 10 0", "90 20 -10"))
+    == "line 2: the row for good has a share outside 0 to 1000"
+  expect problem("table 12\n" + rows.replace("900", "0.9"))
+    == "line 2: expected a table's row, which is four whole numbers"
+  expect problem("table 12\n1000 0 0 0") == "line 1: a table needs four rows"
+  expect problem("table 12\n{rows}0 0 0 1000").starts_with("line 6: expected table ")
+}
+
+test "nothing is set twice" {
+  expect problem("table 12\n{rows}table 12\n{rows}")
+    == "line 6: 12 concrete-deck already has a table"
+  expect problem("importance 12 1\nimportance 12 2")
+    == "line 2: 12 concrete-deck already has an importance"
+  expect problem("trigger 1\ntrigger 2") == "line 2: the trigger is already set"
+}
+
+test "settings are within their ranges" {
+  expect problem("importance 12 {each("0", "1001", "1.5")}") == "line 1: {importance_form}"
+  expect problem("trigger {each("-1", "100.1", "70.25")}") == "line 1: {trigger_form}"
+  expect problem("importance deck 5") == "line 1: no element has the code or name 'deck'"
+}
+
+test "no damage to a file makes the parser panic" (position: u8, insert: Text) {
+  text = "trigger 70\nimportance 12 5\ntable 12\n{rows}"
+  at = Int(position) % text.size
+  _ = problem("{text[..at]}{insert}{text[at + 1..]}")
+}
