@@ -9,6 +9,13 @@ pub type Importance = Int where 1 <= it <= 1000
 // One element of one span.
 pub data Part { element: Element, states: States }
 
+// Whether these are the same parts in the same order, each of which `has_worn`.
+pub spec fn have_worn(before: [Part], after: [Part]) -> Bool {
+  before.size == after.size and every at in 0..before.size {
+    before[at].element == after[at].element and states.has_worn(before[at].states, after[at].states)
+  }
+}
+
 // The importance of each element that doesn't have its group's.
 pub data Weights { overrides: Map<Element, Importance> = Map() }
 

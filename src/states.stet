@@ -36,6 +36,15 @@ pub fn States.plus(self, other: States) -> States {
   }
 }
 
+// Whether `after` is the same quantity as `before`, with none of it moved to a better state.
+pub spec fn has_worn(before: States, after: States) -> Bool {
+  after.good <= before.good
+    and after.good + after.fair <= before.good + before.fair
+    and after.good + after.fair + after.poor <= before.good + before.fair + before.poor
+    and after.good + after.fair + after.poor + after.severe
+      == before.good + before.fair + before.poor + before.severe
+}
+
 fn nearest_hundredth(quantity: Grains) -> Amount {
   Amount.units(Int((quantity + grains_per_hundredth / 2) / grains_per_hundredth))
 }

@@ -1,5 +1,6 @@
 // Yearly transition tables. `rows[from][to]` is the share of the quantity in one state that's in
 // the other a year later, in thousandths. States are numbered from 0, which is good, to 3, severe.
+import ./states { Grains, States }
 
 pub type Thousandths = Int where 0 <= it <= 1000
 
@@ -33,8 +34,8 @@ spec fn is_sound_row(from: Int, row: [Int; 4]) -> Bool {
 fn check_row(from: Size, row: [Int; 4]) -> [Thousandths; 4] {
   require from < 4
 
-  if row.any(share => share < 0 or share > 1000) { fail BadRow { from, fault: :out_of_range } }
-  if row[..from].any(share => share > 0) { fail BadRow { from, fault: :improves } }
+  if row.any(each => each < 0 or each > 1000) { fail BadRow { from, fault: :out_of_range } }
+  if row[..from].any(each => each > 0) { fail BadRow { from, fault: :improves } }
   sum = row[0] + row[1] + row[2] + row[3]
   if sum != 1000 { fail BadRow { from, fault: :wrong_sum(sum) } }
   [row[0], row[1], row[2], row[3]]
@@ -57,3 +58,32 @@ pub fn check(rows: [[Int; 4]; 4]) -> Table {
     ],
   }
 }
+
+// Whether `result` is within three grains of the exact Markov step, which is in thousandths of one.
+spec fn is_near(result: Int, exact: Int) -> Bool { -3000 < 1000 * result - exact < 3000 }
+
+// Returns the states a year later. What moves is rounded down to a grain, and the rest stays put.
+pub fn Table.advance(self, now: States) -> States {
+  claim states.has_worn(now, result)
+  claim is_near(result.good, now.good * @rows[0][0])
+  claim is_near(result.fair, now.good * @rows[0][1] + now.fair * @rows[1][1])
+  claim is_near(
+    result.poor,
+    now.good * @rows[0][2] + now.fair * @rows[1][2] + now.poor * @rows[2][2],
+  )
+
+  good_to_fair = share(now.good, @rows[0][1])
+  good_to_poor = share(now.good, @rows[0][2])
+  good_to_severe = share(now.good, @rows[0][3])
+  fair_to_poor = share(now.fair, @rows[1][2])
+  fair_to_severe = share(now.fair, @rows[1][3])
+  poor_to_severe = share(now.poor, @rows[2][3])
+  States {
+    good: now.good - good_to_fair - good_to_poor - good_to_severe,
+    fair: now.fair + good_to_fair - fair_to_poor - fair_to_severe,
+    poor: now.poor + good_to_poor + fair_to_poor - poor_to_severe,
+    severe: now.severe + good_to_severe + fair_to_severe + poor_to_severe,
+  }
+}
+
+fn share(quantity: Grains, thousandths: Thousandths) -> Grains { quantity * thousandths / 1000 }

@@ -1,0 +1,61 @@
+// Advances a bridge's parts year by year.
+import ./elements { Element }
+import ./health { Health, Part }
+import ./states
+import ./transitions { Table }
+
+// Every year is kept in memory, and no bridge is planned for longer than this.
+pub type Horizon = Int where 1 <= it <= 1000
+
+pub data NoTable { elements: List<Element> }
+
+pub NoTable is Shown {
+  fn text(self) -> Text {
+    labels = @elements.map(element => element.label()).join(", ")
+    "there's no transition table for {labels}; give the owner's file with --owner"
+  }
+}
+
+// The parts as they are in one year. A part has the same position in every year.
+pub data Year { parts: List<Part> }
+
+fn next_year(year: Year, tables: Map<Element, Table>) -> Year {
+  require year.parts.all(part => tables.has(part.element))
+  claim health.have_worn(year.parts, result.parts)
+
+  Year {
+    parts: year.parts.map(part => Part {
+      ..part,
+      states: tables[part.element].advance(part.states),
+    }),
+  }
+}
+
+// Returns the present, and then each year up to the horizon.
+pub fn run(parts: List<Part>, tables: Map<Element, Table>, horizon: Horizon) -> List<Year> {
+  claim succeeds == parts.all(part => tables.has(part.element))
+  claim if succeeds { result.size == horizon + 1 and result[0].parts == parts }
+  claim if succeeds {
+    every at in 1..result.size { health.have_worn(result[at - 1].parts, result[at].parts) }
+  }
+
+  missing = parts.filter(part => not tables.has(part.element)).map(part => part.element)
+  if not missing.is_empty() { fail NoTable { elements: Set.of(missing).keys() } }
+
+  var years: List<Year> = [Year { parts }]
+  for at in 0..horizon { years.push(next_year(years[at], tables)) }
+  years
+}
+
+// Returns how many years pass until this part's health is first below the trigger, or none if it
+// never is in these years.
+pub fn years_until_repair(years: [Year], part: Size, trigger: Health) -> Size? {
+  require years.all(year => part < year.parts.size and year.parts[part].states.total() > 0)
+  claim every at in 0..(result else years.size) {
+    health.of_element(years[at].parts[part].states) >= trigger
+  }
+
+  claim if result is some(at) { health.of_element(years[at].parts[part].states) < trigger }
+
+  years.find_where(year => health.of_element(year.parts[part].states) < trigger)
+}
