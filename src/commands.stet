@@ -2,6 +2,7 @@
 import time { Date }
 import ./elements { Element }
 import ./entries { Amount, Entry, Figures }
+import ./forecast { Horizon }
 
 pub type Command =
   | nothing
@@ -14,6 +15,8 @@ pub type Command =
   | remove(Element)
   | rollup(past: Date?)
   | history
+  | years(Horizon)
+  | forecast(only: Element?)
 
 // A line that is no command at all.
 pub data NotUnderstood { word: Text }
@@ -36,18 +39,22 @@ pub Mistake is Shown {
   }
 }
 
+const years_form = "years N, with N from 1 to 1000"
 const entry_form = "ELEMENT TOTAL GOOD FAIR POOR SEVERE"
 
 pub const help = """
-    span NAME       choose a span, or start a new one
-    span            leave the span, and list them all
+    span NAME         choose a span, or start a new one
+    span              leave the span, and list them all
     {entry_form}
-                    enter an element, by its code or a few letters
-    remove ELEMENT  remove an element from the span
-    find LETTERS    look up element codes
-    rollup          total each span and the whole bridge
-    history         list the past sessions
-    rollup DATE     total a past session
+                      enter an element, by its code or a few letters
+    remove ELEMENT    remove an element from the span
+    find LETTERS      look up element codes
+    rollup            total each span and the whole bridge
+    forecast          forecast the whole bridge, and each deck's repair year
+    forecast ELEMENT  forecast one element of the span, year by year
+    years N           set how far a forecast looks
+    history           list the past sessions
+    rollup DATE       total a past session
     help, quit
     """
 
@@ -75,6 +82,11 @@ fn looks_like_entry(words: [Str]) -> Bool {
   elements.named(first) is not none or words.count(word => word.to_float() is not none) >= 3
 }
 
+fn parse_horizon(word: Str) -> Horizon {
+  count = word.to_int() else fail Mistake.usage(years_form)
+  Horizon.of(count) else fail Mistake.usage(years_form)
+}
+
 fn parse_span(name: Str) -> Text {
   // U+FFFD stands for bytes that weren't UTF-8, so two different names could come out the same.
   if name.char_list().any(char => char.is_unsafe_to_print() or Int(char) == 0xfffd) {
@@ -98,6 +110,11 @@ pub fn parse(line: Str) -> Command {
     ["rollup"] => :rollup(none)
     ["rollup", date] => :rollup(Date.parse(date) else fail Mistake.usage("rollup YYYY-MM-DD"))
     ["history"] => :history
+    ["years", count] => :years(parse_horizon(count))
+    ["years", ..] => fail Mistake.usage(years_form)
+    ["forecast"] => :forecast(none)
+    ["forecast", name] => :forecast(elements.identify(name))
+    ["forecast", ..] => fail Mistake.usage("forecast, or forecast ELEMENT")
     ["find", ..] => :find(words[1..].join(" "))
     _ if looks_like_entry(words) => :enter(parse_entry(words))
     [first, ..] => fail NotUnderstood { word: first }

@@ -237,3 +237,73 @@ test "a bad or missing owner's file stops the program before any entry" with sce
     }
   })
 }
+
+// Half of each state of a deck moves on each year, and bearings never wear.
+const halving_decks = """
+    trigger 70
+    table 12
+    500 500 0 0
+    0 500 500 0
+    0 0 500 500
+    0 0 0 1000
+    table 310
+    1000 0 0 0
+    0 1000 0 0
+    0 0 1000 0
+    0 0 0 1000
+    """
+
+test "the bridge's forecast starts from the last session, and names each deck's year"
+    with scenarios {
+  with_tool(() => {
+    write_file("owner.txt", halving_decks)
+    _ = answer(
+      "span 3\n12 20 0 0 0 20\nspan 1\n310 8 4 2 2 0\n12 80 80 0 0 0\nspan 2\n12 8 4 4 0 0"
+    )
+    expect answer("years 2\nforecast", "{second_day} --owner owner.txt") == """
+        Forecasts now look 2 years ahead.
+        Whole bridge, from the session of 1999-05-04
+        Element                        Year   Total   Good   Fair   Poor  Severe  Health
+        12 concrete-deck, m2           1999  108.00  84.00   4.00   0.00   20.00    80.2
+                                       2001  108.00  21.00  43.00  23.00   21.00    53.1
+        310 elastomeric-bearing, each  1999    8.00   4.00   2.00   2.00    0.00    75.0
+                                       2001    8.00   4.00   2.00   2.00    0.00    75.0
+
+        Year  Health index
+        1999          78.5
+        2001          60.4
+
+        Span 1: 12 concrete-deck falls below the repair trigger of 70.0 in 2001
+        Span 2: 12 concrete-deck falls below the repair trigger of 70.0 in 2000
+        Span 3: 12 concrete-deck is already below the repair trigger of 70.0
+
+        """
+  })
+}
+
+test "one element is forecast year by year" with scenarios {
+  with_tool(() => {
+    write_file("owner.txt", halving_decks)
+    expect answer(two_spans + "span 1\nyears 1\nforecast 12", with_owner).ends_with("""
+        Span 1: 12 concrete-deck, from the session of 1999-05-04
+        Year  Unit   Total    Good    Fair   Poor  Severe  Health
+        1999  m2    300.00  240.00   60.00   0.00    0.00    93.3
+        2000  m2    300.00  120.00  150.00  30.00    0.00    76.7
+        Span 1: 12 concrete-deck doesn't fall below the repair trigger of 70.0 by 2000
+
+        """)
+  })
+}
+
+test "a forecast is refused without a note, a table or a sensible horizon" with scenarios {
+  with_tool(() => {
+    expect answer("forecast") == "There are no notes yet.\n"
+    _ = answer(two_spans)
+    expect run_command(first_day, input: "forecast\nspan 2\nforecast 310\nyears 0").stderr == """
+        rollup: line 1: there's no transition table for 12 concrete-deck, 310 elastomeric-bearing; give the owner's file with --owner
+        rollup: line 3: span 2 has no note on 310 elastomeric-bearing
+        rollup: line 4: expected years N, with N from 1 to 1000
+
+        """
+  })
+}

@@ -7,7 +7,7 @@ import ./health { Health, Part, Weights }
 import ./notes { Note, Notes }
 import ./states { States }
 
-const no_notes = "There are no notes yet.\n"
+pub const no_notes = "There are no notes yet.\n"
 
 pub fn matches(letters: Str) -> Text {
   found = elements.search(letters)
@@ -52,24 +52,24 @@ pub fn span_notes(notes: Notes, span: Str, date: Date) -> Text {
 
 const state_headings: List<Text> = ["Total", "Good", "Fair", "Poor", "Severe", "Health"]
 
-fn state_cells(states: States) -> List<Text> {
+pub fn state_cells(states: States) -> List<Text> {
   figures = states.rounded()
   amounts = [figures.total, figures.good, figures.fair, figures.poor, figures.severe]
   amounts.map(amount => amount.text()) + [health.of_element(states).text()]
 }
 
 // Lays out rows that have two cells of text, and then the cells of `state_cells`.
-fn state_table(headings: List<Text>, rows: [List<Text>]) -> Text {
+pub fn state_table(headings: List<Text>, rows: [List<Text>]) -> Text {
   alignments: List<unicode.Align> = [:left, :left, :right, :right, :right, :right, :right, :right]
   unicode.format_table([headings + state_headings] + rows, alignments)
 }
 
-fn elements_in(parts: [Part]) -> List<Element> {
+pub fn elements_in(parts: [Part]) -> List<Element> {
   Element.all.filter(element => parts.any(part => part.element == element))
 }
 
-fn index_of(notes: [Note], weights: Weights) -> Health {
-  health.index(notes.map(note => note.part()), weights) else panic("there's a note to report on")
+pub fn index_of(parts: [Part], weights: Weights) -> Health {
+  health.index(parts, weights) else panic("there's a note to report on")
 }
 
 fn totals(title: Str, notes: [Note], weights: Weights) -> Text {
@@ -79,10 +79,10 @@ fn totals(title: Str, notes: [Note], weights: Weights) -> Text {
     names + state_cells(health.pool(parts, element))
   })
 
-  "{title}: health index {index_of(notes, weights)}\n" + state_table(["Element", "Unit"], rows)
+  "{title}: health index {index_of(parts, weights)}\n" + state_table(["Element", "Unit"], rows)
 }
 
-fn carried_over(notes: Notes, date: Date) -> Text? {
+pub fn carried_over(notes: Notes, date: Date) -> Text? {
   count = notes.all.count(note => note.entered != date)
   if count == 0 { return none }
   "Notes carried over from before {date}: {count} of {notes.all.size}\n"
@@ -102,5 +102,6 @@ pub fn session_summary(notes: Notes, date: Date, weights: Weights) -> Text {
 
   entered = notes.all.count(note => note.entered == date)
   count = notes.all.size.with_noun("note", "notes")
-  "{date}  health index {index_of(notes.all, weights)}, {count}, {entered} entered that day\n"
+  index = index_of(notes.all.map(note => note.part()), weights)
+  "{date}  health index {index}, {count}, {entered} entered that day\n"
 }

@@ -5,11 +5,19 @@ import ./archive { Archive }
 import ./commands { Command }
 import ./elements { Element }
 import ./entries { Entry }
+import ./forecast { Horizon }
 import ./notes { Note, Notes }
+import ./outlook
 import ./owner { Policy }
 import ./reports
 
-pub type Session { archive: Archive, date: Date, policy: Policy, pub readonly span: Text? = none }
+pub type Session {
+  archive: Archive,
+  date: Date,
+  policy: Policy,
+  horizon: Horizon = 30,
+  pub readonly span: Text? = none,
+}
 
 pub type Refusal = no_span | no_session(Date)
 
@@ -79,6 +87,17 @@ fn Session.history(self) -> Text {
   dates.map(date => reports.session_summary(@archive.load(date), date, @policy.weights)).join("")
 }
 
+// Starts from the date of the last session, since that's when the notes were true.
+fn Session.forecast(self, only: Element?) -> Text {
+  date = @archive.latest(@date) else return reports.no_notes
+  saved = @archive.load(date)
+  element = only else return outlook.of_bridge(saved, date, @policy, @horizon)
+
+  span = saved.spelling(@chosen_span())
+  note = saved.find(span, element) else fail notes.NoSuchNote { span, element }
+  outlook.of_note(note, date, @policy, @horizon)
+}
+
 // Returns what to print.
 pub fn Session.run(edit self, command: Command) -> Text {
   match command {
@@ -94,5 +113,10 @@ pub fn Session.run(edit self, command: Command) -> Text {
     :remove(element) => @remove(element)
     :rollup(past) => @rollup(past)
     :history => @history()
+    :years(horizon) => {
+      @horizon = horizon
+      "Forecasts now look {horizon.with_noun("year", "years")} ahead.\n"
+    }
+    :forecast(only) => @forecast(only)
   }
 }

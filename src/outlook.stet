@@ -1,0 +1,90 @@
+// Runs forecasts of the notes, and lays them out.
+import time { Date }
+import unicode
+import ./forecast { Horizon, Year }
+import ./health { Health }
+import ./notes { Note, Notes }
+import ./owner { Policy }
+import ./reports
+
+// Returns the years from the start that a summary shows: every `step`, and the last.
+fn milestones(horizon: Horizon, step: Int) -> List<Int> {
+  require step > 0
+
+  var shown = List<Int>()
+  for ahead in 0..horizon by step { shown.push(ahead) }
+  shown + [horizon]
+}
+
+fn spread_table(years: [Year], start: Date, horizon: Horizon) -> Text {
+  var rows = List<List<Text>>()
+  for element in reports.elements_in(years[0].parts) {
+    for ahead in milestones(horizon, 10) {
+      name = if ahead == 0 { "{element.label()}, {element.unit().symbol}" } else { "" }
+      names: List<Text> = [name, "{start.year + ahead}"]
+      rows.push(names + reports.state_cells(health.pool(years[ahead].parts, element)))
+    }
+  }
+
+  reports.state_table(["Element", "Year"], rows)
+}
+
+fn index_table(years: [Year], start: Date, policy: Policy, horizon: Horizon) -> Text {
+  var rows: List<List<Text>> = [["Year", "Health index"]]
+  for ahead in milestones(horizon, 5) {
+    rows.push(["{start.year + ahead}", "{reports.index_of(years[ahead].parts, policy.weights)}"])
+  }
+
+  unicode.format_table(rows, [:left, :right])
+}
+
+// `part` is the deck's position in each year.
+fn repair_line(deck: Note, years: [Year], part: Size, start: Date, trigger: Health) -> Text {
+  limit = "the repair trigger of {trigger}"
+  verdict = match forecast.years_until_repair(years, part, trigger) {
+    some(0) => "is already below {limit}"
+    some(ahead) => "falls below {limit} in {start.year + ahead}"
+    none => "doesn't fall below {limit} by {start.year + years.size - 1}"
+  }
+
+  "Span {deck.span}: {deck.entry.element.label()} {verdict}\n"
+}
+
+pub fn of_bridge(notes: Notes, start: Date, policy: Policy, horizon: Horizon) -> Text {
+  if notes.all.is_empty() { return reports.no_notes }
+
+  ordered = notes.spans().flat_map(span => notes.of_span(span))
+  years = forecast.run(ordered.map(note => note.part()), policy.tables, horizon)
+
+  var repairs = ""
+  for part, note in ordered {
+    if note.entry.element.group == :deck {
+      repairs += repair_line(note, years, part, start, policy.trigger)
+    }
+  }
+
+  var sections: List<Text> = [
+    "Whole bridge, from the session of {start}\n" + spread_table(years, start, horizon),
+    index_table(years, start, policy, horizon),
+  ]
+  if not repairs.is_empty() { sections.push(repairs) }
+  if reports.carried_over(notes, start) is some(line) { sections.push(line) }
+  sections.join("\n")
+}
+
+pub fn of_note(note: Note, start: Date, policy: Policy, horizon: Horizon) -> Text {
+  element = note.entry.element
+  years = forecast.run([note.part()], policy.tables, horizon)
+
+  var rows = List<List<Text>>()
+  for ahead, year in years {
+    names: List<Text> = ["{start.year + ahead}", element.unit().symbol]
+    rows.push(names + reports.state_cells(year.parts[0].states))
+  }
+
+  var text = "Span {note.span}: {element.label()}, from the session of {start}\n"
+  text += reports.state_table(["Year", "Unit"], rows)
+  if element.group == :deck { text += repair_line(note, years, 0, start, policy.trigger) }
+  if note.entered != start { text += "This note was carried over from {note.entered}\n" }
+  text
+}
