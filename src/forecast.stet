@@ -59,3 +59,21 @@ pub fn years_until_repair(years: [Year], part: Size, trigger: Health) -> Size? {
 
   years.find_where(year => health.of_element(year.parts[part].states) < trigger)
 }
+
+// Whatever the notes, tables and importance, the index never rises from one year to the next.
+pub proof fn index_never_rises(
+  parts: List<Part>,
+  tables: Map<Element, Table>,
+  horizon: Horizon,
+  weights: health.Weights,
+  ahead: Int,
+) {
+  require 1 <= ahead <= horizon, parts.all(part => tables.has(part.element))
+  claim if health.index(run(parts, tables, horizon)[ahead - 1].parts, weights) is some(earlier) {
+    health.index(run(parts, tables, horizon)[ahead].parts, weights) is some(later)
+      and later <= earlier
+  }
+
+  years = run(parts, tables, horizon)
+  health.wear_never_raises_the_index(years[ahead - 1].parts, years[ahead].parts, weights)
+}

@@ -1,4 +1,6 @@
 // Totals of elements, and the health index that's formed from them.
+part health_proofs
+
 import ./elements { Element }
 import ./states { States }
 
@@ -33,8 +35,14 @@ pub fn Weights.of(self, element: Element) -> Importance {
 
 // Adds up the parts that are of this element.
 pub fn pool(parts: [Part], element: Element) -> States {
+  claim quantity(result) == pooled_quantity(parts, element)
+  claim thirds(result) == pooled_thirds(parts, element)
+
   var sum = States.empty()
-  for part in parts {
+  for at, part in parts {
+    invariant quantity(sum) == pooled_quantity(parts[..at], element)
+    invariant thirds(sum) == pooled_thirds(parts[..at], element)
+
     if part.element == element { sum = sum.plus(part.states) }
   }
 
@@ -47,26 +55,37 @@ const score_per_tenth = 3_000_000
 // Good counts in full, fair as two thirds, poor as one third and severe as nothing.
 fn score(states: States) -> i128 {
   require states.total() > 0
+  claim result == score_of(thirds(states), quantity(states))
 
-  thirds = 3 * states.good + 2 * states.fair + states.poor
-  thirds * (1000 * score_per_tenth / 3) / states.total()
+  (3 * states.good + 2 * states.fair + states.poor) * (1000 * score_per_tenth / 3) / states.total()
 }
 
-fn weighted_mean(weighted_scores: i128, weight: i128) -> Health {
+fn weighted_mean(weighted_scores: i128, weight: i128) -> Points {
   Points.units(Int((weighted_scores / weight + score_per_tenth / 2) / score_per_tenth))
 }
 
-pub fn of_element(states: States) -> Health {
+pub fn of_element(states: States) -> Points {
   require states.total() > 0
+  claim 0 <= result <= 100
+  claim result.units == nearest_tenth(score_of(thirds(states), quantity(states)))
 
   weighted_mean(score(states), 1)
 }
 
 // Returns the mean health of the elements that are present, weighted by importance, or none if
 // there are none. Each element is pooled first, so a long span counts for more than a short one.
-pub fn index(parts: [Part], weights: Weights) -> Health? {
+pub fn index(parts: [Part], weights: Weights) -> Points? {
+  claim (result is none) == (total_weight(Element.all, parts, weights) == 0)
+  claim if result is some(health) {
+    0 <= health <= 100 and health.units == index_tenths(parts, weights)
+  }
+
   var weighted_scores: i128 = 0, weight: i128 = 0
-  for element in Element.all {
+  for at, element in Element.all {
+    invariant weighted_scores == total_score(Element.all[..at], parts, weights)
+    invariant weight == total_weight(Element.all[..at], parts, weights)
+    invariant 0 <= weighted_scores <= weight * 1000 * score_per_tenth
+
     pooled = pool(parts, element)
     if pooled.total() > 0 {
       weighted_scores += weights.of(element) * score(pooled)

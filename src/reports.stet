@@ -3,7 +3,7 @@ import time { Date }
 import unicode
 import ./elements { Element }
 import ./entries { Entry, short }
-import ./health { Health, Part, Weights }
+import ./health { Part, Points, Weights }
 import ./notes { Note, Notes }
 import ./states { States }
 
@@ -68,7 +68,7 @@ pub fn elements_in(parts: [Part]) -> List<Element> {
   Element.all.filter(element => parts.any(part => part.element == element))
 }
 
-pub fn index_of(parts: [Part], weights: Weights) -> Health {
+pub fn index_of(parts: [Part], weights: Weights) -> Points {
   health.index(parts, weights) else panic("there's a note to report on")
 }
 
