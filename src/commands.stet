@@ -44,7 +44,7 @@ const entry_form = "ELEMENT TOTAL GOOD FAIR POOR SEVERE"
 
 pub const help = """
     span NAME         choose a span, or start a new one
-    span              leave the span, and list them all
+    span              list the spans, to choose another
     {entry_form}
                       enter an element, by its code or a few letters
     remove ELEMENT    remove an element from the span

@@ -4,10 +4,12 @@
 import cli
 import io
 import system
+import terminal
 import time { Date }
 import zone
 import ./archive { Archive }
 import ./commands
+import ./interactive
 import ./owner { Policy }
 import ./session { Session }
 
@@ -78,7 +80,11 @@ fn run(options: Options) -> u8 {
 
   var session = Session.new(Archive { folder: options.bridge.path() }, date, policy)
   show(session.greeting())
-  read_lines(edit session)
+  if not Terminal.is_terminal(:input) { return read_lines(edit session) }
+
+  Console.print("Type help for the commands. Tab finds an element, and Up recalls a span's notes.")
+  interactive.run(edit session) catch terminal.NoTerminal(_) { return read_lines(edit session) }
+  0
 }
 
 fn main() -> u8 {

@@ -1,6 +1,8 @@
 // These tests run the real main on a simulated machine.
+import extra/tui
 import server/scenarios {
-  CommandResult, check_all_or_nothing, check_concurrent, read_file, run_command, write_file,
+  HostProcess, becomes_true, start_command, CommandResult, check_all_or_nothing, check_concurrent,
+  read_file, run_command, write_file,
 }
 
 const first_day = "bridge --date 1999-05-04"
@@ -305,5 +307,48 @@ test "a forecast is refused without a note, a table or a sensible horizon" with 
         rollup: line 4: expected years N, with N from 1 to 1000
 
         """
+  })
+}
+
+fn screen(app: HostProcess) -> Text {
+  var pane = tui.Pane.new(80, 24, 0)
+  _ = pane.push(app.terminal_output().bytes)
+  pane.frame(0).text()
+}
+
+// Types the keys, and waits for the screen to show the text.
+fn press(app: HostProcess, keys: Str, expected: Str) {
+  app.type_text(keys)
+  expect becomes_true(1s, () => screen(app).contains(expected))
+}
+
+test "at a terminal, an inspector picks a span, recalls a note and mends a slip" with scenarios {
+  with_tool(() => {
+    _ = answer(two_spans)
+    app = start_command(second_day, has_terminal: true)
+    press(app, "span\r", "Which span?\n> 1")
+    press(app, "\u{3}", "Which span?\n>\n")
+    press(app, "span\r", "> span\nWhich span?\n> 1")
+    press(app, "\r", "span 1>")
+    press(app, "\u{1b}[A", "span 1> 12 300 240 60 0 0")
+    press(app, "\u{7f}5\r", "the states sum to 305, which is 5 over the total 300")
+    expect read_file("bridge/2001-06-01.json") is none
+
+    press(app, "\u{7f}".repeat(6) + "55 0 5\r", "good 240, fair 55, poor 0, severe 5")
+    press(app, "timbrail\t", "span 1> timber-railing")
+    press(app, " 9 9 0 0 0\r", "Span 1: 332 timber-railing, 9 m")
+    press(app, "remove 13\r", "Not done: span 1 has no note on 13 prestressed-deck")
+    app.type_text("\u{4}")
+    expect app.wait_for_exit(1s) == 0
+    expect answer("history", second_day).ends_with("4 notes, 2 entered that day\n")
+  })
+}
+
+test "a dumb terminal gets plain lines" with scenarios {
+  with_tool(() => {
+    app = start_command("TERM=dumb {first_day}", has_terminal: true)
+    press(app, "find elastom\n", "310  elastomeric-bearing")
+    app.type_text("quit\n")
+    expect app.wait_for_exit(1s) == 0
   })
 }

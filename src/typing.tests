@@ -1,0 +1,38 @@
+test "an entry is marked as soon as it can't come out right" {
+  expect judge(each("", "12", "12 100", "12 100 9", "12 100 90 10", "find steel box")) == :undecided
+  expect judge(each("12 100 101", "12 100 9x", "17 100 90 1", "12 100 90 9 0 0", "12 1 1 0 0 0 0"))
+    == :has_slip
+  expect judge("12 100 90 10 0 0") == :adds_up
+}
+
+test "a paste is refused whole if any line has a slip" {
+  expect validate("span 1\n12 9 9 0 0 0\n") == :valid
+  expect validate("span 1\n12 9 8 0 0 0")
+    == :invalid("line 2: the states sum to 8, which is 1 short of the total 9")
+}
+
+test "elements are offered only where one belongs" {
+  expect complete("remove elastom")
+    == ui.Completions { start: 7, candidates: ["elastomeric-bearing"] }
+  expect complete(each("span e", "12 100 ")).candidates == []
+}
+
+test "a recalled note reads back as the same entry" (element: elements.Element, states: [u16; 4]) {
+  scale = if element.unit() == :each { 100 } else { 1 }
+  amounts = states.map(each => entries.Amount.units((Int(each) + 1) * scale))
+  entry = entries.check(element, entries.Figures {
+    total: amounts.sum(),
+    good: amounts[0],
+    fair: amounts[1],
+    poor: amounts[2],
+    severe: amounts[3],
+  })
+
+  expect commands.parse(line_for(entry)) == :enter(entry)
+}
+
+test "no half-typed line makes the editor panic" (line: Text) {
+  _ = highlight(line)
+  _ = complete(line)
+  _ = validate(line)
+}
