@@ -352,3 +352,45 @@ test "a dumb terminal gets plain lines" with scenarios {
     expect app.wait_for_exit(1s) == 0
   })
 }
+
+type SpanName = north | south
+type Step = enter(SpanName, is_deck: Bool, fair: u8) | remove(SpanName, is_deck: Bool) | next_year
+type Steps = List<Step> where it.size <= 12
+
+test "across runs and sessions, the notes are the last ones entered" (steps: Steps) with scenarios {
+  with_tool(() => {
+    var model = Map<(SpanName, Bool), Text>(), year = 1990
+    for step in steps {
+      arguments = "bridge --date {year}-01-01"
+      match step {
+        :next_year => year += 1
+        :enter(span, is_deck, fair) => {
+          good = 300 - Int(fair)
+          _ = answer(
+            "span {span}\n{if is_deck { 12 } else { 330 }} 300 {good} {fair} 0 0",
+            arguments,
+          )
+          model[(span, is_deck)] = "good {good}, fair {fair}, poor 0, severe 0 (from {year}-01-01)"
+        }
+        :remove(span, is_deck) => {
+          outcome =
+            run_command(arguments, input: "span {span}\nremove {if is_deck { 12 } else { 330 }}")
+          expect outcome.exit_code == if model.swap_remove((span, is_deck)) is none { 1 } else { 0 }
+        }
+      }
+    }
+
+    for span in SpanName.all {
+      var lines = ""
+      if model.get((span, true)) is some(note) { lines += "  12 concrete-deck, 300 m2: {note}\n" }
+      if model.get((span, false)) is some(note) { lines += "  330 metal-railing, 300 m: {note}\n" }
+      expected = if lines == "" {
+        "Span {span} has no notes yet.\n"
+      } else {
+        "Span {span}\n{lines}"
+      }
+
+      expect answer("span {span}", "bridge --date 2010-01-01") == expected
+    }
+  })
+}

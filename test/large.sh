@@ -1,0 +1,32 @@
+#!/bin/sh
+# Takes a 200-span viaduct, with the largest quantities, through the longest forecast.
+set -e
+
+cat > owner.txt <<'END'
+importance 12 1000
+table 12 107 300 310 330
+990 7 2 1
+0 990 9 1
+0 0 995 5
+0 0 0 1000
+END
+
+span=1
+while [ $span -le 200 ]; do
+  echo "span $span"
+  for code in 12 107 300 310 330; do echo "$code 1000000000 999999997 1 1 1"; done
+  span=$((span + 1))
+done > notes
+
+"$PROGRAM" viaduct --date 2020-01-01 < notes > entered
+[ "$(grep -c 'good 999999997' entered)" = 1000 ]
+
+printf 'rollup\nhistory\nyears 1000\nforecast\nspan 200\nforecast 12\n' |
+  "$PROGRAM" viaduct --owner owner.txt > out
+grep -q '^Whole bridge: health index 100.0$' out
+[ "$(grep -c 'falls below the repair trigger' out)" = 201 ]
+
+# Five elements in the rollup, and in each of the 101 years that the forecast shows.
+[ "$(grep -c ' 200000000000.00 ' out)" = 510 ]
+awk '/^[0-9]+ +[0-9.]+$/ { if (rows++ && $2 > last) rose = 1; last = $2 }
+  END { exit rose || rows != 201 }' out
