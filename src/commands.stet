@@ -39,6 +39,7 @@ pub Mistake is Shown {
   }
 }
 
+const rollup_form = "rollup, or rollup YYYY-MM-DD"
 const years_form = "years N, with N from 1 to 1000"
 const entry_form = "ELEMENT TOTAL GOOD FAIR POOR SEVERE"
 
@@ -98,25 +99,28 @@ fn parse_span(name: Str) -> Text {
 
 pub fn parse(line: Str) -> Command {
   words = line.words().list()
-  match words[..] {
-    [] => :nothing
-    [first, ..] if first.starts_with("#") => :nothing
-    ["help"] => :help
-    ["quit"] => :quit
-    ["span"] => :spans
-    ["span", ..] => :span(parse_span(words[1..].join(" ")))
-    ["remove", name] => :remove(elements.identify(name))
-    ["remove", ..] => fail Mistake.usage("remove ELEMENT")
-    ["rollup"] => :rollup(none)
-    ["rollup", date] => :rollup(Date.parse(date) else fail Mistake.usage("rollup YYYY-MM-DD"))
-    ["history"] => :history
-    ["years", count] => :years(parse_horizon(count))
-    ["years", ..] => fail Mistake.usage(years_form)
-    ["forecast"] => :forecast(none)
-    ["forecast", name] => :forecast(elements.identify(name))
-    ["forecast", ..] => fail Mistake.usage("forecast, or forecast ELEMENT")
-    ["find", ..] => :find(words[1..].join(" "))
+  [first, ..] = words[..] else return :nothing
+  if first.starts_with("#") { return :nothing }
+
+  match (first.lower_ascii()[..], words[1..]) {
+    ("help", _) => :help
+    ("quit", _) => :quit
+    ("find", letters) => :find(letters.join(" "))
+    ("span", []) => :spans
+    ("span", name) => :span(parse_span(name.join(" ")))
+    ("remove", [name]) => :remove(elements.identify(name))
+    ("remove", _) => fail Mistake.usage("remove ELEMENT")
+    ("rollup", []) => :rollup(none)
+    ("rollup", [date]) => :rollup(Date.parse(date) else fail Mistake.usage(rollup_form))
+    ("rollup", _) => fail Mistake.usage(rollup_form)
+    ("history", []) => :history
+    ("history", _) => fail Mistake.usage("nothing after history")
+    ("years", [count]) => :years(parse_horizon(count))
+    ("years", _) => fail Mistake.usage(years_form)
+    ("forecast", []) => :forecast(none)
+    ("forecast", [name]) => :forecast(elements.identify(name))
+    ("forecast", _) => fail Mistake.usage("forecast, or forecast ELEMENT")
     _ if looks_like_entry(words) => :enter(parse_entry(words))
-    [first, ..] => fail NotUnderstood { word: first }
+    else => fail NotUnderstood { word: first }
   }
 }

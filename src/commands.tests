@@ -24,4 +24,16 @@ test "a quantity is never rounded or guessed at" {
     == "'{word}' isn't a quantity, which is a number with at most two decimals"
 }
 
+test "a command may be in either case, and a span's name keeps its own" {
+  expect parse("Span North  End") == :span("North End")
+  expect parse("ROLLUP") == :rollup(none)
+}
+
+test "a known command with the wrong words after it says what it takes" {
+  expect refusal(each("rollup 1", "rollup span 1")) == "expected rollup, or rollup YYYY-MM-DD"
+  expect refusal("history 3") == "expected nothing after history"
+  expect refusal("remove") == "expected remove ELEMENT"
+  expect refusal("forecast 12 30") == "expected forecast, or forecast ELEMENT"
+}
+
 test "no line makes the parser panic" (line: Text) { _ = refusal(line) }
