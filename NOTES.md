@@ -15,5 +15,22 @@
 2. A transition table is accepted only if each row sums to exactly 1000 and moves nothing to a better state.
 3. Every forecast year preserves each element's total quantity exactly, as computed and as printed.
 4. The health index lies between 0 and 100, and never rises from one forecast year to the next.
-5. A deck's repair year is the first year in which its health is below the trigger, never a later one.
+5. A deck's repair year is the first year in which its printed health is below the trigger.
 6. An accepted note is never lost: the next session starts from it, and past sessions stay as they were.
+
+## Other rules
+- The elements are a built-in list of AASHTO deck, girder, joint, bearing and railing codes. A span has at
+  most one note on each, and entering it again replaces that note and shows what it was.
+- Quantities have at most two decimals, and are never rounded on entry. A forecast gives expected values,
+  so it may show a fraction of a bearing.
+- Letters stand for an element only if they fit just one. Names that have the letters unbroken are tried first.
+- Span names ignore case. Numbered spans are listed first, in order. A span exists while it has a note.
+- A line that begins with `#` is a comment.
+- In piped input, a line that's no command or entry leaves no span chosen, in case it was a mistyped `span`.
+- A session is a day on which the notes changed, in local time. Only the latest can be changed, an earlier
+  `--date` shows the notes as they stood then, and a future date is refused.
+- Past sessions are totaled with the importance that's given now.
+- Health is rounded to the nearest tenth. The trigger applies to each span's deck by itself, and a deck
+  that's exactly at the trigger isn't below it.
+- A forecast looks 30 years ahead unless `years` sets 1 to 1000 for this run. It assumes no repairs, and
+  is refused if any element in it has no table.

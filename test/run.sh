@@ -1,7 +1,16 @@
 #!/bin/sh
-# Runs the built program, $PROGRAM, in an empty folder.
+# Takes README.md's example through the built program, $PROGRAM, in an empty folder.
 set -e
+example=$(dirname "$0")/../example
 
-printf 'span 1\n12 300 240 60 0 0\n' | "$PROGRAM" bridge --date 2020-05-04 > out
-echo 'span 1' | "$PROGRAM" bridge > out
-grep -qF 'good 240, fair 60, poor 0, severe 0 (from 2020-05-04)' out
+"$PROGRAM" bridge --date 2020-05-04 < "$example/notes.txt" > out
+
+printf 'span 2\nrollup\nforecast\n' | "$PROGRAM" bridge --owner "$example/owner.txt" > out
+grep -qF '410 m2: good 250, fair 120, poor 35, severe 5 (from 2020-05-04)' out
+grep -qF 'Whole bridge: health index 91.8' out
+grep -qF 'Span 2: 12 concrete-deck falls below the repair trigger of 70.0 in 2027' out
+
+code=0
+printf 'span 3\nelast 8 6 1 0 0\n' | "$PROGRAM" bridge > out 2> err || code=$?
+[ "$code" = 1 ]
+echo 'rollup: line 2: the states sum to 7, which is 1 short of the total 8' | diff - err
