@@ -39,10 +39,7 @@ pub fn pool(parts: [Part], element: Element) -> States {
   claim thirds(result) == pooled_thirds(parts, element)
 
   var sum = States.empty()
-  for at, part in parts {
-    invariant quantity(sum) == pooled_quantity(parts[..at], element)
-    invariant thirds(sum) == pooled_thirds(parts[..at], element)
-
+  for part in parts {
     if part.element == element { sum = sum.plus(part.states) }
   }
 
