@@ -58,6 +58,17 @@ pub table Element         | code: Int | group: Group {
   masonry_railing         | 334       | :railing
 }
 
+// The manual numbers each group in a range of its own, so a slip in either column shows.
+claim every element: Element {
+  match element.group {
+    :deck => element.code < 100
+    :girder => 100 <= element.code < 200
+    :joint => 300 <= element.code < 310
+    :bearing => 310 <= element.code < 320
+    :railing => 330 <= element.code < 340
+  }
+}
+
 pub fn Element.unit(self) -> Unit { @group.unit }
 
 // The name is one word, so that it can stand for the code in a command.

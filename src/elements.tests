@@ -10,6 +10,64 @@ test "the catalog is in order of code, and no code is used twice" {
   for index in 1..Element.all.size { expect Element.all[index - 1].code < Element.all[index].code }
 }
 
+fn catalog(group: Group) -> Text {
+  members = Element.all.filter(element => element.group == group)
+  members.map(element => "{element.label()} {element.unit().symbol}").join("\n")
+}
+
+// Field notes and owners' files are written in these codes, so none may change its meaning.
+test "each code keeps its name, its group and its unit" {
+  expect catalog(:deck) == """
+      12 concrete-deck m2
+      13 prestressed-deck m2
+      15 prestressed-top-flange m2
+      16 concrete-top-flange m2
+      28 open-grid-steel-deck m2
+      29 filled-grid-steel-deck m2
+      30 orthotropic-steel-deck m2
+      31 timber-deck m2
+      38 concrete-slab-deck m2
+      54 timber-slab-deck m2
+      60 other-deck m2
+      """
+  expect catalog(:girder) == """
+      102 steel-box-girder m
+      104 prestressed-box-girder m
+      105 concrete-box-girder m
+      106 other-box-girder m
+      107 steel-girder m
+      109 prestressed-girder m
+      110 concrete-girder m
+      111 timber-girder m
+      112 other-girder m
+      """
+  expect catalog(:joint) == """
+      300 strip-seal-joint m
+      301 pourable-joint m
+      302 compression-joint m
+      303 sealed-assembly-joint m
+      304 open-joint m
+      305 unsealed-assembly-joint m
+      306 other-joint m
+      """
+  expect catalog(:bearing) == """
+      310 elastomeric-bearing each
+      311 movable-bearing each
+      312 enclosed-bearing each
+      313 fixed-bearing each
+      314 pot-bearing each
+      315 disk-bearing each
+      316 other-bearing each
+      """
+  expect catalog(:railing) == """
+      330 metal-railing m
+      331 concrete-railing m
+      332 timber-railing m
+      333 other-railing m
+      334 masonry-railing m
+      """
+}
+
 test "every element is identified by its code and by its name" {
   for element in Element.all {
     expect identify("{element.code}") == element
@@ -26,4 +84,40 @@ test "letters identify an element only if they can mean no other" {
   message = "{identify("railing").code}" catch e { "{e}" }
   expect message.starts_with("'railing' could be 330 metal-railing, ")
   expect message.ends_with(" and 1 more")
+}
+
+fn has_in_order(name: Str, letters: Str) -> Bool {
+  var found = 0
+  for byte in name.bytes {
+    if letters.get(found) == byte { found += 1 }
+  }
+
+  found == letters.size
+}
+
+test "letters from a name give the one element that fits, or list all that do" (
+  element: Element,
+  picks: [u8; 4],
+  is_capital: Bool,
+) {
+  name = element.title()
+  positions = Set.of(picks.map(pick => Int(pick) % name.size)).keys().sorted()
+  letters = positions.map(at => Text(name[at..at + 1])).join("")
+  var fitting = Element.all.filter(each => each.title().contains(letters))
+  if fitting.is_empty() {
+    fitting = Element.all.filter(each => has_in_order(each.title(), letters))
+  }
+
+  found = identify(if is_capital { letters.upper_ascii() } else { letters }) catch e {
+    expect fitting.size > 1
+    expect e.candidates.sorted_by(each => each.code) == fitting
+    return
+  }
+
+  expect fitting == [found]
+}
+
+test "a refusal lists up to four elements in full" {
+  expect "{Unidentified { word: "x", candidates: [:timber_deck, :open_joint] }}"
+    == "'x' could be 31 timber-deck, 304 open-joint"
 }
