@@ -4,6 +4,7 @@ import server/scenarios {
   HostProcess, becomes_true, start_command, CommandResult, check_all_or_nothing, check_concurrent,
   read_file, run_command, write_file,
 }
+import ./elements
 
 const first_day = "bridge --date 1999-05-04"
 const second_day = "bridge --date 2001-06-01"
@@ -294,6 +295,94 @@ test "one element is forecast year by year" with scenarios {
         Span 1: 12 concrete-deck doesn't fall below the repair trigger of 70.0 by 2000
 
         """)
+  })
+}
+
+// Returns the words in this column of the table that has this heading.
+fn column(report: Str, heading: Str, from_right: Int) -> List<Text> {
+  section = report.split_text("\n\n").first_where(each => each.contains(heading))
+    else panic("the report has that table")
+  rows = (section.cut_text(heading).1 else "").lines()
+  rows[1..].map(row => Text(row.words().list().reversed()[from_right]))
+}
+
+test "unless they're set, the trigger is 60 and a forecast looks 30 years ahead" with scenarios {
+  with_tool(() => {
+    write_file("owner.txt", halving_decks.replace("trigger 70", ""))
+    _ = answer("span 1\n12 80 80 0 0 0\nyears 2")
+
+    bridge = answer("forecast", with_owner)
+    expect column(bridge, "Severe", 6) == ["1999", "2009", "2019", "2029"]
+    expect column(bridge, "Health index", 1)
+      == ["1999", "2004", "2009", "2014", "2019", "2024", "2029"]
+    expect bridge.ends_with("12 concrete-deck falls below the repair trigger of 60.0 in 2002\n")
+    expect answer("span 1\nforecast 12", with_owner).ends_with("""
+        2029  m2    80.00   0.00   0.00   0.00   80.00     0.0
+        Span 1: 12 concrete-deck falls below the repair trigger of 60.0 in 2002
+
+        """)
+  })
+}
+
+test "every index that's printed uses the owner's importance" with scenarios {
+  with_tool(() => {
+    _ = answer("span 1\n12 80 80 0 0 0\n310 8 0 0 0 8")
+    write_file("owner.txt", "importance 12 1\nimportance 310 3\n{halving_decks}")
+    later = "{second_day} --owner owner.txt"
+
+    // The deck is a quarter of the weight. By default it would be two thirds.
+    rollup = answer(each("rollup", "rollup 1999-05-04"), later)
+    expect rollup.contains("Span 1: health index 25.0\n")
+    expect rollup.contains("Whole bridge: health index 25.0\n")
+    expect answer("history", later)
+      == "1999-05-04  health index 25.0, 2 notes, 2 entered that day\n"
+    expect column(answer("years 3\nforecast", later), "Health index", 0) == ["25.0", "12.5"]
+  })
+}
+
+test "both kinds of forecast say what was carried over, and don't age it" with scenarios {
+  with_tool(() => {
+    write_file("owner.txt", halving_decks)
+    _ = answer("span 1\n12 80 80 0 0 0\n310 8 8 0 0 0")
+    _ = answer("span 1\n310 8 4 4 0 0\nspan 2\n310 2 2 0 0 0", second_day)
+    later = "bridge --date 2005-01-01 --owner owner.txt"
+
+    expect answer("forecast", later).ends_with("""
+        Span 1: 12 concrete-deck falls below the repair trigger of 70.0 in 2003
+
+        Notes carried over from before 2001-06-01: 1 of 3
+
+        """)
+    expect answer("span 1\nyears 1\nforecast 12", later).ends_with("""
+        Span 1: 12 concrete-deck, from the session of 2001-06-01
+        Year  Unit  Total   Good   Fair  Poor  Severe  Health
+        2001  m2    80.00  80.00   0.00  0.00    0.00   100.0
+        2002  m2    80.00  40.00  40.00  0.00    0.00    83.3
+        Span 1: 12 concrete-deck doesn't fall below the repair trigger of 70.0 by 2002
+        This note was carried over from 1999-05-04
+
+        """)
+
+    // The bearings were entered again, and have no repair year.
+    expect answer("span 1\nyears 1\nforecast 310", later)
+      .ends_with("2002  each   8.00  4.00  4.00  0.00    0.00    83.3\n")
+    expect not answer("forecast", with_owner).contains("carried over")
+  })
+}
+
+test "every kind of deck has a repair year, and nothing else has" with scenarios {
+  with_tool(() => {
+    codes = elements.Element.all.map(element => element.code)
+    listed = codes.map(code => "{code}").join(" ")
+    write_file("owner.txt", "table {listed}\n0 0 0 1000\n0 0 0 1000\n0 0 0 1000\n0 0 0 1000")
+    _ = answer("span 1\n" + codes.map(code => "{code} 1 1 0 0 0\n").join(""))
+
+    input = each("forecast", "span 1\n" + codes.map(code => "forecast {code}\n").join(""))
+    printed = answer("years 1\n{input}", with_owner)
+    due = printed.lines().filter(line => line.contains("repair trigger"))
+    expect due.filter_map(line => (try line.words().get(2)).to_int())
+      == [12, 13, 15, 16, 28, 29, 30, 31, 38, 54, 60]
+    expect due.all(line => line.ends_with("falls below the repair trigger of 60.0 in 2000"))
   })
 }
 
