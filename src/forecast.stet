@@ -19,9 +19,18 @@ pub NoTable is Shown {
 // The parts as they are in one year. A part has the same position in every year.
 pub data Year { parts: List<Part> }
 
+// Whether each part has moved on one year, by its own element's table.
+spec fn follows(before: Year, after: Year, tables: Map<Element, Table>) -> Bool {
+  before.parts.size == after.parts.size and every at, part in before.parts {
+    tables.get(part.element) is some(yearly)
+      and transitions.is_markov_step(yearly, part.states, after.parts[at].states)
+  }
+}
+
 fn next_year(year: Year, tables: Map<Element, Table>) -> Year {
   require year.parts.all(part => tables.has(part.element))
   claim health.have_worn(year.parts, result.parts)
+  claim follows(year, result, tables)
 
   Year {
     parts: year.parts.map(part => Part {
@@ -37,6 +46,10 @@ pub fn run(parts: List<Part>, tables: Map<Element, Table>, horizon: Horizon) -> 
   claim if succeeds { result.size == horizon + 1 and result[0].parts == parts }
   claim if succeeds {
     every at in 1..result.size { health.have_worn(result[at - 1].parts, result[at].parts) }
+  }
+
+  claim if succeeds {
+    every at in 1..result.size { follows(result[at - 1], result[at], tables) }
   }
 
   missing = parts.filter(part => not tables.has(part.element)).map(part => part.element)
@@ -58,6 +71,19 @@ pub fn years_until_repair(years: [Year], part: Size, trigger: Health) -> Size? {
   claim if result is some(at) { health.of_element(years[at].parts[part].states) < trigger }
 
   years.find_where(year => health.of_element(year.parts[part].states) < trigger)
+}
+
+// However far ahead it is, a year has the parts that were entered, each with its exact total.
+pub proof fn totals_are_kept(
+  parts: List<Part>,
+  tables: Map<Element, Table>,
+  horizon: Horizon,
+  ahead: Int,
+) {
+  require 0 <= ahead <= horizon, parts.all(part => tables.has(part.element))
+  claim health.have_worn(parts, run(parts, tables, horizon)[ahead].parts)
+
+  if ahead > 0 { totals_are_kept(parts, tables, horizon, ahead - 1) }
 }
 
 // Whatever the notes, tables and importance, the index never rises from one year to the next.

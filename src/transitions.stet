@@ -62,15 +62,28 @@ pub fn check(rows: [[Int; 4]; 4]) -> Table {
 // Whether `result` is within three grains of the exact Markov step, which is in thousandths of one.
 spec fn is_near(result: Int, exact: Int) -> Bool { -3000 < 1000 * result - exact < 3000 }
 
+// What the table sends to one state from all four, in thousandths of a grain.
+spec fn inflow(yearly: Table, now: States, to: Size) -> Int {
+  require to < 4
+
+  now.good * yearly.rows[0][to]
+    + now.fair * yearly.rows[1][to]
+    + now.poor * yearly.rows[2][to]
+    + now.severe * yearly.rows[3][to]
+}
+
+// Whether `later` is `now` times the table.
+pub spec fn is_markov_step(yearly: Table, now: States, later: States) -> Bool {
+  is_near(later.good, inflow(yearly, now, 0))
+    and is_near(later.fair, inflow(yearly, now, 1))
+    and is_near(later.poor, inflow(yearly, now, 2))
+    and is_near(later.severe, inflow(yearly, now, 3))
+}
+
 // Returns the states a year later. What moves is rounded down to a grain, and the rest stays put.
 pub fn Table.advance(self, now: States) -> States {
   claim states.has_worn(now, result)
-  claim is_near(result.good, now.good * @rows[0][0])
-  claim is_near(result.fair, now.good * @rows[0][1] + now.fair * @rows[1][1])
-  claim is_near(
-    result.poor,
-    now.good * @rows[0][2] + now.fair * @rows[1][2] + now.poor * @rows[2][2],
-  )
+  claim is_markov_step(self, now, result)
 
   good_to_fair = share(now.good, @rows[0][1])
   good_to_poor = share(now.good, @rows[0][2])
