@@ -14,17 +14,31 @@ pub fn Note.is_about(self, span: Str, element: Element) -> Bool {
 
 pub fn Note.part(self) -> Part { Part { element: @entry.element, states: States.of(@entry) } }
 
+// Whether no two of these notes are about the same element of the same span.
+pub spec fn is_one_each(all: [Note]) -> Bool {
+  all.all_distinct(note => (note.span, note.entry.element))
+}
+
 pub type Notes { pub readonly all: List<Note> = [] }
+  claim is_one_each(@all)
 
 pub fn Notes.new() -> Notes { Notes {} }
 
 // Returns none if two of the notes are about the same element of the same span.
 pub fn Notes.of(take all: List<Note>) -> Notes? {
+  claim (result is not none) == is_one_each(old all)
+  claim if result is some(notes) { notes.all == old all }
+
   subjects = Set.of(all.map(note => (note.span, note.entry.element)))
   if subjects.size == all.size { Notes { all } } else { none }
 }
 
 pub fn Notes.find(self, span: Str, element: Element) -> Note? {
+  claim if result is some(found) { @all.has(found) and found.is_about(span, element) }
+  claim every note in @all {
+    if note.is_about(span, element) { result == note }
+  }
+
   @all.first_where(note => note.is_about(span, element))
 }
 
@@ -34,6 +48,8 @@ pub fn Notes.record(edit self, note: Note) {
   claim every other in old @all {
     other.is_about(note.span, note.entry.element) or @all.has(other)
   }
+
+  claim every kept in @all { kept == note or (old @all).has(kept) }
 
   if @all.find_where(each => each.is_about(note.span, note.entry.element)) is some(at) {
     @all[at] = note
@@ -51,6 +67,8 @@ pub NoSuchNote is Shown {
 pub fn Notes.remove(edit self, span: Str, element: Element) {
   claim not @all.any(note => note.is_about(span, element))
   claim every other in old @all { other.is_about(span, element) or @all.has(other) }
+  claim every kept in @all { (old @all).has(kept) }
+  claim succeeds == (old @all).any(note => note.is_about(span, element))
 
   if @find(span, element) is none { fail NoSuchNote { span, element } }
   @all.retain(note => not note.is_about(span, element))
