@@ -30,11 +30,26 @@ table default_importance(group: elements.Group) -> Importance {
 }
 
 pub fn Weights.of(self, element: Element) -> Importance {
+  claim if @overrides.get(element) is some(given) { result == given }
+
   @overrides.get(element) else default_importance(element.group)
+}
+
+// What a part adds to an element's total.
+spec fn share_of(part: Part, element: Element) -> States {
+  if part.element == element {
+    part.states
+  } else {
+    States { good: 0, fair: 0, poor: 0, severe: 0 }
+  }
 }
 
 // Adds up the parts that are of this element.
 pub fn pool(parts: [Part], element: Element) -> States {
+  claim result.good == parts.sum(part => share_of(part, element).good)
+  claim result.fair == parts.sum(part => share_of(part, element).fair)
+  claim result.poor == parts.sum(part => share_of(part, element).poor)
+  claim result.severe == parts.sum(part => share_of(part, element).severe)
   claim quantity(result) == pooled_quantity(parts, element)
   claim thirds(result) == pooled_thirds(parts, element)
 

@@ -76,6 +76,10 @@ pub fn Notes.remove(edit self, span: Str, element: Element) {
 
 // Numbered spans come first, in order, and then the others in the order of their notes.
 pub fn Notes.spans(self) -> List<Text> {
+  claim every note in @all { result.has(note.span) }
+  claim every name in result { @all.any(note => note.span == name) }
+  claim result.all_distinct(name => name)
+
   names = Set.of(@all.map(note => note.span)).keys()
   names.sorted_by(name => name.to_int() else Int.max_value())
 }
@@ -88,5 +92,7 @@ pub fn Notes.spelling(self, span: Str) -> Text {
 
 // Returns a span's notes in order of element code.
 pub fn Notes.of_span(self, span: Str) -> List<Note> {
+  claim is_permutation(result, @all.filter(note => note.span == span))
+
   @all.filter(note => note.span == span).sorted_by(note => note.entry.element.code)
 }

@@ -49,11 +49,18 @@ fn nearest_hundredth(quantity: Grains) -> Amount {
   Amount.units(Int((quantity + grains_per_hundredth / 2) / grains_per_hundredth))
 }
 
+// Whether a printed amount is less than a hundredth from the quantity that it stands for.
+spec fn shows(amount: Amount, quantity: Grains) -> Bool {
+  -grains_per_hundredth < amount.units * grains_per_hundredth - quantity < grains_per_hundredth
+}
+
 // Returns the figures to print. Rounding the running sums, and not each state by itself, keeps the
 // four adding up to the total.
 pub fn States.rounded(self) -> entries.Figures {
   claim result.good + result.fair + result.poor + result.severe == result.total
   claim result.good >= 0 and result.fair >= 0 and result.poor >= 0 and result.severe >= 0
+  claim shows(result.good, @good) and shows(result.fair, @fair)
+  claim shows(result.poor, @poor) and shows(result.severe, @severe)
   claim if @total() % grains_per_hundredth == 0 {
     result.total.units * grains_per_hundredth == @total()
   }
