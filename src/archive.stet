@@ -28,12 +28,26 @@ fn Archive.file(self, date: Date) -> Path { "{@folder}/{date}.json" }
 
 // Returns the dates of the sessions, oldest first.
 pub fn Archive.dates(self) -> List<Date> {
+  claim if succeeds { result.is_sorted() }
+
   names = io.list_names(@folder) catch io.Error { reason: :missing, .. } { return [] }
   names.filter_map(name => Date.parse(try name.strip_suffix(".json"))).sorted()
 }
 
 // Returns the date of the last session on or before this one.
-pub fn Archive.latest(self, date: Date) -> Date? { @dates().last_where(each => each <= date) }
+pub fn Archive.latest(self, date: Date) -> Date? {
+  claim if succeeds {
+    any Archive.dates returned dates {
+      match result {
+        some(found) =>
+          dates.has(found) and found <= date and dates.all(each => each <= found or each > date)
+        none => dates.all(each => each > date)
+      }
+    }
+  }
+
+  @dates().last_where(each => each <= date)
+}
 
 pub fn Archive.load(self, date: Date) -> Notes {
   contents = io.read(@file(date))
@@ -45,11 +59,32 @@ pub fn Archive.load(self, date: Date) -> Notes {
 pub fn Archive.recall(self, date: Date) -> Notes { @load(@latest(date) else return Notes.new()) }
 
 fn Archive.save(self, date: Date, notes: Notes) {
+  claim if succeeds { io.save returned _ }
+  claim before io.save(path, _, _) { Archive.file(_, date) returned path }
+  claim never uses files except [io.save]
+
   io.save(@file(date), json.pretty(json.encode(SessionFile { notes: notes.all })) + "\n")
 }
 
 // Changes the latest notes, and saves them as this date's session. Other runs wait meanwhile.
 pub fn Archive.change<E>(self, date: Date, apply: fn(edit Notes) fails E) {
+  claim if succeeds { Archive.save returned _ }
+  claim never uses files except [files.read, io.make_folders, io.lock, Archive.save]
+
+  // A session that has a later one is never written again.
+  claim before Archive.save(_, saved, _) {
+    saved == date and after io.lock returned _ {
+      any Archive.dates returned dates { dates.all(each => each <= saved) }
+    }
+  }
+
+  // Nothing is saved unless the earlier notes could be read, with other runs locked out.
+  claim before Archive.save(_, saved, _) {
+    io.lock returned _ and after io.lock returned _ { Archive.recall(_, saved) returned _ }
+  }
+
+  claim before Archive.save(_, _, _) { Archive.load never failed }
+
   io.make_folders(@folder)
   _lock = io.lock("{@folder}/")
   if @dates().last() is some(latest) and latest > date { fail Superseded { latest } }

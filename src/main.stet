@@ -24,6 +24,9 @@ Options is cli.Cli {
   bridge as "BRIDGE", owner as "--owner FILE", date as "--date YYYY-MM-DD"
 }
 
+// No command can write, rename or remove a file except by Archive.change, and so under its claims.
+claim never uses files except [files.read, Archive.change]
+
 const line_refused: u8 = 1
 const could_not_go_on: u8 = 2
 

@@ -70,6 +70,8 @@ fn Session.enter(self, entry: Entry) -> Text {
 }
 
 fn Session.remove(self, element: Element) -> Text {
+  claim if succeeds { Archive.change returned _ }
+
   span = @chosen_span()
   @archive.change(@date, notes => notes.remove(notes.spelling(span), element))
   "Span {span}: removed {element.label()}\n"
