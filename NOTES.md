@@ -27,6 +27,8 @@
 - Span names ignore case. Numbered spans are listed first, in order. A span exists while it has a note.
 - A line that begins with `#` is a comment.
 - In piped input, a line that's no command or entry leaves no span chosen, in case it was a mistyped `span`.
+  A line counts as an entry if it begins with an element's code or name, or has five numbers, or has three
+  and begins with a whole number or with letters that fit just one element.
 - A session is a day on which the notes changed, in local time. Only the latest can be changed, an earlier
   `--date` shows the notes as they stood then, and a future date is refused.
 - Past sessions are totaled with the importance that's given now.

@@ -77,10 +77,19 @@ fn parse_entry(words: [Str]) -> Entry {
   })
 }
 
-// An entry begins with an element, or else has several numbers in it.
+fn means_one_element(word: Str) -> Bool {
+  _ = elements.identify(word) catch elements.Unidentified(_) { return false }
+  true
+}
+
+// Whether a line was surely meant as an entry. A few numbers don't show that, since a mistyped
+// `span` may have some in its name, and the entries after it mustn't go to the span before.
 fn looks_like_entry(words: [Str]) -> Bool {
   [first, ..] = words else return false
-  elements.named(first) is not none or words.count(word => word.to_float() is not none) >= 3
+  if elements.named(first) is not none { return true }
+
+  numbers = words.count(word => word.to_float() is not none)
+  numbers >= 5 or numbers >= 3 and (first.to_int() is not none or means_one_element(first))
 }
 
 fn parse_horizon(word: Str) -> Horizon {

@@ -96,9 +96,32 @@ test "a refused entry leaves the notes as they were" with scenarios {
 
 test "entries after a garbled span line don't land on the span before" with scenarios {
   with_tool(() => {
-    garbled = each("spna 2", "span \u{1b}[2J", "spna 2 of the north approach", "span")
+    garbled = each(
+      "spna 2",
+      "span \u{1b}[2J",
+      "span \u{fffd}",
+      "spna 2 of the north approach",
+      "span",
+      "spna 1 2 3",
+      "spn 4 of 12 ramp 2",
+      "sapn 2 # 3 girders, 4 bearings",
+      "span2 3 4 5",
+    )
     outcome = run_command(first_day, input: "span 1\n12 9 9 0 0 0\n{garbled}\n12 5 5 0 0 0\n")
     expect outcome.stderr.ends_with("rollup: line 4: choose a span first, as in: span 1\n")
+  })
+}
+
+test "entries after a slip in an entry stay on their span" with scenarios {
+  with_tool(() => {
+    slip =
+      each("12", "17 9 9", "elast 8 6 1", "elast 8 6 1O 0 0", "railing 9 9 0 0 0", "xyz 9 9 0 0 0")
+    outcome = run_command(first_day, input: "span 1\n{slip}\n12 5 5 0 0 0\n")
+    expect outcome.exit_code == 1
+    expect outcome.stderr.lines().size == 1
+    expect outcome.stdout.ends_with(
+      "Span 1: 12 concrete-deck, 5 m2: good 5, fair 0, poor 0, severe 0\n"
+    )
   })
 }
 
