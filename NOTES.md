@@ -25,6 +25,8 @@
   so it may show a fraction of a bearing.
 - Letters stand for an element only if they fit just one. Names that have the letters unbroken are tried first.
 - Span names ignore case. Numbered spans are listed first, in order. A span exists while it has a note.
+- A saved session is refused as damaged, and never replaced, if an entry in it wouldn't be accepted, an
+  element of a span has two notes, or a span's name is spelled in two ways.
 - A line that begins with `#` is a comment.
 - In piped input, a line that's no command or entry leaves no span chosen, in case it was a mistyped `span`.
   A line counts as an entry if it begins with an element's code or name, or has five numbers, or has three

@@ -52,7 +52,13 @@ pub fn Archive.latest(self, date: Date) -> Date? {
 pub fn Archive.load(self, date: Date) -> Notes {
   contents = io.read(@file(date))
   saved = json.decode_saved<SessionFile>(contents) catch e { fail Damaged { date, reason: "{e}" } }
-  Notes.of(saved.notes) else fail Damaged { date, reason: "an element of a span has two notes" }
+  notes = Notes.of(saved.notes)
+    else fail Damaged { date, reason: "an element of a span has two notes" }
+  if not notes.has_one_spelling_each() {
+    fail Damaged { date, reason: "a span's name is spelled in two ways" }
+  }
+
+  notes
 }
 
 // Returns the notes as they stood on this date.

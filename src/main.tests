@@ -211,6 +211,8 @@ test "a damaged session is reported, and never replaced" with scenarios {
     damaged = each(
       sound.replace("240.00", "241.00"),
       sound.replace(`"span": "2"`, `"span": "1"`),
+      sound.replace(`"span": "1"`, `"span": "North"`).replace(`"span": "2"`, `"span": "north"`),
+      sound.replace("240.00", "360.00").replace(`"fair": 60.00`, `"fair": -60.00`),
       sound.replace("4.00", "4.50").replace(`"fair": 2.00`, `"fair": 1.50`),
       sound.trim_suffix("}\n"),
     )

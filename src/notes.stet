@@ -90,6 +90,12 @@ pub fn Notes.spelling(self, span: Str) -> Text {
   @spans().first_where(name => unicode.name_key(name) == key) else span
 }
 
+// If a span were both "North" and "north", its notes could be counted twice.
+pub fn Notes.has_one_spelling_each(self) -> Bool {
+  names = @spans()
+  Set.of(names.map(name => unicode.name_key(name))).size == names.size
+}
+
 // Returns a span's notes in order of element code.
 pub fn Notes.of_span(self, span: Str) -> List<Note> {
   claim is_permutation(result, @all.filter(note => note.span == span))
