@@ -204,6 +204,69 @@ test "a date in the future is refused" with scenarios {
   })
 }
 
+// The simulated clock starts at 09:00 UTC on 2027-03-01.
+test "a session is of today in local time, and tomorrow is the future" with scenarios {
+  with_tool(() => {
+    (zone_rule, today, tomorrow) =
+      each(("UTC", "2027-03-01", "2027-03-02"), ("HST10", "2027-02-28", "2027-03-01"))
+    _ = answer("span 1\n12 1 1 0 0 0", "TZ={zone_rule} bridge")
+    expect run_command("TZ={zone_rule} bridge --date {today}").stdout
+      == "Session of {today}, starting from 1 note of {today}.\n"
+    expect run_command("TZ={zone_rule} bridge --date {tomorrow}").exit_code == 2
+  })
+}
+
+test "a day on which nothing changed isn't a session" with scenarios {
+  with_tool(() => {
+    expect answer("history\nspan\nspan 1")
+      == "There are no sessions yet.\nThere are no notes yet.\nSpan 1 has no notes yet.\n"
+    _ = answer(two_spans)
+    expect run_command(second_day, input: "span 1\nremove 13\n12 9 8 0 0 0\nrollup").exit_code == 1
+    expect answer("history", second_day).lines().size == 1
+  })
+}
+
+test "a date between two sessions shows the earlier, and can change neither" with scenarios {
+  with_tool(() => {
+    write_file("owner.txt", halving_decks)
+    _ = answer("span 1\n12 8 8 0 0 0")
+    _ = answer("span 1\n12 8 0 0 0 8", second_day)
+    between = "bridge --date 2000-01-01 --owner owner.txt"
+
+    expect run_command(between).stdout
+      == "Session of 2000-01-01, starting from 1 note of 1999-05-04.\n"
+    expect answer("rollup", between).starts_with("Span 1: health index 100.0\n")
+    expect answer("forecast", between) == answer("forecast", with_owner)
+    expect run_command(between, input: "span 2\n12 1 1 0 0 0").exit_code == 1
+    expect read_file("bridge/2000-01-01.json") is none
+  })
+}
+
+// Files like this are already in use, so every later version has to read it.
+const saved_session = `
+  {"notes": [{
+    "span": "Pier \"B\"",
+    "entered": "1998-07-09",
+    "entry": {
+      "element": "concrete_slab_deck",
+      "total": 10.75, "good": 4.00, "fair": 3.25, "poor": 2.00, "severe": 1.50
+    }
+  }]}
+  `
+
+test "a session that's already on disk is read, and other files are left alone" with scenarios {
+  with_tool(() => {
+    strays = ["2000-01-01", "2000-01-01.json.bak", "2000-02-30.json", "photos.json"]
+    for name in strays { write_file("bridge/{name}", "not a session") }
+    write_file("bridge/1999-05-04.json", saved_session)
+
+    expect answer("span 2\n12 1 1 0 0 0\nspan pier \"b\"", second_day).ends_with(
+      "38 concrete-slab-deck, 10.75 m2: good 4, fair 3.25, poor 2, severe 1.5 (from 1998-07-09)\n"
+    )
+    for name in strays { expect read_file("bridge/{name}") == "not a session" }
+  })
+}
+
 test "a damaged session is reported, and never replaced" with scenarios {
   with_tool(() => {
     _ = answer(two_spans)
@@ -241,6 +304,40 @@ test "two inspectors at once lose none of each other's notes" with scenarios {
       first_input: "span 1\n12 300 0 300 0 0\n",
       second_input: "span 2\n330 40 40 0 0 0\n",
     )
+  })
+}
+
+// Sends lines to a run that's still going, and waits for this answer.
+fn send(app: HostProcess, lines: Str, expected: Str) {
+  app.type_text(lines)
+  expect becomes_true(1s, () => app.stdout().ends_with(expected))
+}
+
+test "two inspectors who start one span in different cases share it" with scenarios {
+  with_tool(() => {
+    write_file("owner.txt", halving_decks)
+    app = start_command(with_owner)
+    send(app, "span north\n", "Span north has no notes yet.\n")
+    _ = answer("span North\n12 9 9 0 0 0\n310 4 4 0 0 0")
+
+    send(app, "12 5 5 0 0 0\n", "  was 9 m2: good 9, fair 0, poor 0, severe 0\n")
+    send(app, "forecast 12\n", "falls below the repair trigger of 70.0 in 2001\n")
+    send(app, "remove 310\n", "removed 310 elastomeric-bearing\n")
+    expect answer("span\nspan north")
+      == "Span North\nSpan North\n  12 concrete-deck, 5 m2: good 5, fair 0, poor 0, severe 0\n"
+  })
+}
+
+test "a run stops at an entry that it can't save, and doesn't confirm it" with scenarios {
+  with_tool(() => {
+    app = start_command(first_day)
+    send(app, "span 1\n", "Span 1 has no notes yet.\n")
+    write_file(each("bridge", "bridge/1999-05-04.json"), "neither a folder nor a session")
+
+    app.type_text("12 9 9 0 0 0\nfind elastom\n")
+    expect app.wait_for_exit(1s) == 2
+    expect app.stderr().starts_with("rollup: line 2: ")
+    expect app.stdout().ends_with("Span 1 has no notes yet.\n")
   })
 }
 
