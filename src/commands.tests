@@ -16,6 +16,9 @@ test "each slip in an entry has its own message" {
   expect refusal("17 100 90 10 0 0") == "no element matches '17'"
   expect refusal("12 100 110 -10 0 0") == "a quantity can't be negative"
   expect refusal("12 2000000000 0 0 0 0") == "a quantity can't be more than 1,000,000,000"
+  expect refusal("12 0 0 0 0 0") == "the total must be more than 0"
+  expect refusal("314 4 3.5 0.5 0 0")
+    == "this element is counted, so its quantities must be whole numbers"
 }
 
 test "a quantity is never rounded or guessed at" {
@@ -34,6 +37,13 @@ test "a known command with the wrong words after it says what it takes" {
   expect refusal("history 3") == "expected nothing after history"
   expect refusal("remove") == "expected remove ELEMENT"
   expect refusal("forecast 12 30") == "expected forecast, or forecast ELEMENT"
+}
+
+test "a forecast looks from 1 to 1000 years ahead" {
+  expect parse("years 1") == :years(1)
+  expect parse("years 1000") == :years(1000)
+  expect refusal(each("years 0", "years 1001", "years 2.5", "years", "years 1 2"))
+    == "expected years N, with N from 1 to 1000"
 }
 
 test "no line makes the parser panic" (line: Text) { _ = refusal(line) }

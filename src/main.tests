@@ -18,6 +18,13 @@ test "find lists the matching codes" with scenarios {
   })
 }
 
+test "help lists the commands, and a wrong command line exits with 2" with scenarios {
+  with_tool(() => {
+    expect answer("help") == commands.help + "\n"
+    expect run_command(each("", "bridge --date 1999-02-30")).exit_code == 2
+  })
+}
+
 test "a line that isn't understood is reported, and the run goes on" with scenarios {
   with_tool(() => {
     expect run_command(first_day, input: "fnid deck\nfind elastom\n") == CommandResult {
@@ -552,6 +559,39 @@ test "at a terminal, an inspector picks a span, recalls a note and mends a slip"
     app.type_text("\u{4}")
     expect app.wait_for_exit(1s) == 0
     expect answer("history", second_day).ends_with("4 notes, 2 entered that day\n")
+  })
+}
+
+test "at a terminal, each span recalls its own notes, and the menu starts at the chosen one"
+    with scenarios {
+  with_tool(() => {
+    _ = answer(two_spans)
+    app = start_command(second_day, has_terminal: true)
+    press(app, "span\r", "Which span?\n> 1")
+    press(app, "\u{1b}[B\r", "span 2>")
+    press(app, "\u{1b}[A", "span 2> 12 100.5 0.5 50 25 25")
+
+    // Ctrl-C drops the line, and the session goes on.
+    app.type_text("\u{3}")
+    press(app, "span\r", "Which span?\n  1\n> 2")
+    press(app, "\u{1b}[A\r", "span 1>")
+    app.type_text("quit\r")
+    expect app.wait_for_exit(1s) == 0
+    expect read_file("bridge/2001-06-01.json") is none
+  })
+}
+
+test "at a terminal, a paste stops at the first line that can't be done" with scenarios {
+  with_tool(() => {
+    app = start_command(first_day, has_terminal: true)
+    press(app, "span\r", "There are no notes yet.")
+    pasted = "span 1\n12 9 9 0 0 0\nremove 13\n330 5 5 0 0 0"
+    press(
+      app,
+      "\u{1b}[200~{pasted}\u{1b}[201~\r",
+      "Not done: span 1 has no note on 13 prestressed-deck\nspan 1>",
+    )
+    expect answer("history").ends_with("1 note, 1 entered that day\n")
   })
 }
 

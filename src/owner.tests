@@ -16,6 +16,8 @@ test "a file sets tables, importance and the trigger" {
     == [[900, 90, 10, 0], [0, 950, 50, 0], [0, 0, 800, 200], [0, 0, 0, 1000]]
 }
 
+test "a file may begin with a byte-order mark" { expect parse("\u{feff}trigger 55").trigger == 55 }
+
 test "a bad row is refused, with its line" {
   expect problem("table 12\n" + rows.replace("950", "949"))
     == "line 3: the row for fair sums to 999, and must sum to 1000"

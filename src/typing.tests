@@ -5,6 +5,13 @@ test "an entry is marked as soon as it can't come out right" {
   expect judge("12 100 90 10 0 0") == :adds_up
 }
 
+test "a slip is red, a sound entry green, and an unfinished one plain" {
+  expect highlight("12 9 10").map(range => (range.start, range.end, range.style.color))
+    == [(0, 7, :red)]
+  expect highlight("12 9 9 0 0 0").map(range => range.style.color) == [:green]
+  expect highlight(each("12 9 9 0 0", "12 9 8 0 0")).is_empty()
+}
+
 test "a paste is refused whole if any line has a slip" {
   expect validate("span 1\n12 9 9 0 0 0\n") == :valid
   expect validate("span 1\n12 9 8 0 0 0")
@@ -14,6 +21,8 @@ test "a paste is refused whole if any line has a slip" {
 test "elements are offered only where one belongs" {
   expect complete("remove elastom")
     == ui.Completions { start: 7, candidates: ["elastomeric-bearing"] }
+  expect complete(each("elastom", "forecast elastom", "find elastom")).candidates
+    == ["elastomeric-bearing"]
   expect complete(each("span e", "12 100 ")).candidates == []
 }
 
