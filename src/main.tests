@@ -85,6 +85,15 @@ test "numbered spans are listed in order" with scenarios {
   })
 }
 
+test "named spans follow any numbered one as they were entered, and ignore case beyond ASCII"
+    with scenarios {
+  with_tool(() => {
+    input = ["west", "Écluse", "5000", "east", "éCLUSE"].map(span => "span {span}\n12 1 1 0 0 0\n")
+    _ = answer(input.join(""))
+    expect answer("span") == "Span 5000\nSpan west\nSpan Écluse\nSpan east\n"
+  })
+}
+
 test "a refused entry leaves the notes as they were" with scenarios {
   with_tool(() => {
     outcome =
@@ -113,6 +122,8 @@ test "entries after a garbled span line don't land on the span before" with scen
       "spn 4 of 12 ramp 2",
       "sapn 2 # 3 girders, 4 bearings",
       "span2 3 4 5",
+      "spna 1 2 3 4",
+      "2 of 3",
     )
     outcome = run_command(first_day, input: "span 1\n12 9 9 0 0 0\n{garbled}\n12 5 5 0 0 0\n")
     expect outcome.stderr.ends_with("rollup: line 4: choose a span first, as in: span 1\n")
@@ -534,6 +545,8 @@ fn screen(app: HostProcess) -> Text {
   pane.frame(0).text()
 }
 
+fn has_red(app: HostProcess) -> Bool { app.terminal_output().contains("31m") }
+
 // Types the keys, and waits for the screen to show the text.
 fn press(app: HostProcess, keys: Str, expected: Str) {
   app.type_text(keys)
@@ -592,6 +605,34 @@ test "at a terminal, a paste stops at the first line that can't be done" with sc
       "Not done: span 1 has no note on 13 prestressed-deck\nspan 1>",
     )
     expect answer("history").ends_with("1 note, 1 entered that day\n")
+  })
+}
+
+test "at a terminal, a slip turns red, and is refused wherever the cursor is" with scenarios {
+  with_tool(() => {
+    app = start_command(first_day, has_terminal: true)
+    press(app, "span 1\r", "span 1>")
+    press(app, "12 9 9 0 0 0", "span 1> 12 9 9 0 0 0")
+    expect not has_red(app)
+    press(app, "5", "span 1> 12 9 9 0 0 05")
+    expect has_red(app)
+    press(app, "\u{1b}[D\r", "the states sum to 14, which is 5 over the total 9")
+    expect app.exit_code() is none
+  })
+}
+
+test "at a terminal, a span that can't be read doesn't leave the one before chosen" with scenarios {
+  with_tool(() => {
+    _ = answer(two_spans)
+    sound = read_file("bridge/1999-05-04.json") else panic("the session was saved")
+    app = start_command(first_day, has_terminal: true)
+    press(app, "span 1\r", "span 1>")
+    write_file("bridge/1999-05-04.json", "")
+    press(app, "span 2\r", "Not done: the session file 1999-05-04.json is damaged")
+
+    write_file("bridge/1999-05-04.json", sound)
+    press(app, "12 5 5 0 0 0\r", "Not done: choose a span first")
+    expect read_file("bridge/1999-05-04.json") == sound
   })
 }
 

@@ -40,6 +40,8 @@ test "nothing is set twice" {
 }
 
 test "settings are within their ranges" {
+  expect problem(each("importance 12 1", "importance 12 1000", "trigger 0", "trigger 100"))
+    == "accepted"
   expect problem("importance 12 {each("0", "1001", "1.5")}") == "line 1: {importance_form}"
   expect problem("trigger {each("-1", "100.1", "70.25")}") == "line 1: {trigger_form}"
   expect problem("importance deck 5") == "line 1: no element has the code or name 'deck'"
