@@ -17,10 +17,12 @@
 4. The health index lies between 0 and 100, and never rises from one forecast year to the next.
 5. A deck's repair year is the first year in which its printed health is below the trigger.
 6. An accepted note is never lost: the next session starts from it, and past sessions stay as they were.
+7. A span has at most one note on each element.
+8. Each forecast year follows from the one before by that element's own table.
 
 ## Other rules
-- The elements are a built-in list of AASHTO deck, girder, joint, bearing and railing codes. A span has at
-  most one note on each, and entering it again replaces that note and shows what it was.
+- The elements are a built-in list of AASHTO deck, girder, joint, bearing and railing codes. Entering one
+  again on a span replaces its note there, and shows what it was.
 - Quantities have at most two decimals, and are never rounded on entry. A forecast gives expected values,
   so it may show a fraction of a bearing.
 - Letters stand for an element only if they fit just one. Names that have the letters unbroken are tried first.

@@ -39,19 +39,36 @@ couldn't go on, as when a file is damaged or can't be saved.
   total is above 0 and at most a billion, and bearings are whole.
 - A table's numbers are accepted exactly when each row's shares are non-negative, sum to 1000 and move
   nothing to a better state.
-- Each forecast year keeps each element's total exactly, and moves none of it to a better state. The
-  four figures that are rounded for printing add up to that total too.
+- Each forecast year is the year before times that element's own table, to within three trillionths of a
+  unit in each state. It keeps each element's total exactly, and moves none of it to a better state.
+- An element's total over several spans is the sum of those spans, state by state. The four figures that
+  are rounded for printing add up to the total, and each is less than 0.01 from its quantity.
 - The health index is from 0 to 100, and never rises from one forecast year to the next.
 - The repair year that's found is the first in which the deck's health is below the trigger.
-- Recording or removing a note keeps the notes on every other element and span.
+- A span never has two notes on one element. Recording or removing a note keeps the notes on every other
+  element and span, and adds no other. This takes span names as they're spelled, so that "North" and
+  "north" are one span is only tested.
+- An entry or a removal is confirmed only after its save has succeeded, and no file is written in any
+  other way. Before a save, the program has locked the folder, found no later session, and read the
+  earlier notes without an error. Finding the sessions in the folder, holding the lock and what goes into
+  the file are only tested.
 
-These are about the calculations. Reading lines and files into numbers, and putting the results in the
-right rows of a report, are only tested.
+The proofs stop at the calculations and the order of saving. Reading lines and files into numbers, passing
+on the owner's settings, and putting the results in the right rows of a report are only tested. The proofs
+also say nothing of a calculation that overflows, which would stop the program.
 
 ## What's only tested
-- A forecast prints the same quantities as a floating-point Markov chain, to within 0.01.
-- Totals and the index match worked examples, and the index matches a plain formula.
+- On generated bridges and owners' files, the printed rollup and both kinds of forecast match a
+  floating-point Markov chain and a plain formula for the index: quantities to within 0.01, and health to
+  the nearest tenth. The repair year agrees with the health that's printed.
+- The default importance, trigger and horizon, that every report uses the owner's settings, and that
+  reports say when notes were carried over.
+- Each element's code, name, group and unit stay as they are. Nobody has checked them against the manual.
 - Notes survive from session to session, a crash, a power loss, a failing disk and two runs at once.
+- In piped input, the entries after a mistyped `span` don't land on the span before.
 - Element search, the line editor and the menu.
+- A 200-span viaduct with the largest quantities is forecast for 1000 years.
 
-A saved entry is checked again whenever it's read. Arithmetic is checked for overflow as it runs.
+## What's checked as it runs
+A saved session is checked whenever it's read: each entry, one note on each element of a span, and one
+spelling of each span. Arithmetic is checked for overflow.
