@@ -95,6 +95,8 @@ pub fn index(parts: [Part], weights: Weights) -> Points? {
   var weighted_scores: i128 = 0, weight: i128 = 0
   for at, element in Element.all {
     invariant weighted_scores == total_score(Element.all[..at], parts, weights)
+
+    // The prover can find this one, but it says what the mean is divided by.
     invariant weight == total_weight(Element.all[..at], parts, weights)
     invariant 0 <= weighted_scores <= weight * 1000 * score_per_tenth
 
