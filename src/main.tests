@@ -124,6 +124,9 @@ test "entries after a garbled span line don't land on the span before" with scen
       "span2 3 4 5",
       "spna 1 2 3 4",
       "2 of 3",
+      "12",
+      "spna 2 # 4 girders 8 bearings 2 joints 1 deck",
+      "330 6 6 0 0 0span 2",
     )
     outcome = run_command(first_day, input: "span 1\n12 9 9 0 0 0\n{garbled}\n12 5 5 0 0 0\n")
     expect outcome.stderr.ends_with("rollup: line 4: choose a span first, as in: span 1\n")
@@ -605,6 +608,19 @@ test "at a terminal, a paste stops at the first line that can't be done" with sc
       "Not done: span 1 has no note on 13 prestressed-deck\nspan 1>",
     )
     expect answer("history").ends_with("1 note, 1 entered that day\n")
+  })
+}
+
+test "at a terminal, a paste stops if its menu of spans is closed with no choice" with scenarios {
+  with_tool(() => {
+    _ = answer(two_spans)
+    app = start_command(second_day, has_terminal: true)
+    press(app, "span 1\r", "span 1>")
+    press(app, "\u{1b}[200~span\n12 5 0 0 0 5\u{1b}[201~\r", "Which span?\n> 1")
+    press(app, each("\u{1b}", "\u{3}"), "Not done: no span was chosen, so the paste stops here")
+    expect read_file("bridge/2001-06-01.json") is none
+
+    press(app, "330 9 9 0 0 0\r", "Span 1: 330 metal-railing")
   })
 }
 
