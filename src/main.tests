@@ -1,4 +1,5 @@
 // These tests run the real main on a simulated machine.
+import tasks
 import extra/tui
 import server/scenarios {
   HostProcess, becomes_true, start_command, CommandResult, check_all_or_nothing, check_concurrent,
@@ -658,6 +659,69 @@ test "a dumb terminal gets plain lines" with scenarios {
     press(app, "find elastom\n", "310  elastomeric-bearing")
     app.type_text("quit\n")
     expect app.wait_for_exit(1s) == 0
+  })
+}
+
+table Word | text: Str {
+  number   | "2"
+  code     | "12"
+  letters  | "elast"
+  other    | "ramp"
+}
+
+// An element and five numbers would be an entry, whatever was meant.
+type Words = List<Word> where 1 <= it.size <= 4
+
+type Garbling =
+  | wrong_letter(at: u8, letter: u8)
+  | no_keyword
+  | no_name
+  | joined(above: u8, has_space: Bool)
+
+fn Garbling.of(self, name: Str) -> Text {
+  match self {
+    :wrong_letter(at, letter) => {
+      cut = Int(at) % 4
+      "{"span"[..cut]}{Char('a' + letter % 26)}{"span"[cut + 1..]} {name}"
+    }
+    :no_keyword => name
+    :no_name => "span"
+    :joined(above, has_space) => {
+      lines = ["330 6 6 0 0 0", "elast 8 6", "remove 330", "rollup", "years 5", "forecast 12"]
+      "{lines[Int(above) % lines.size]}{if has_space { " " } else { "" }}span {name}"
+    }
+  }
+}
+
+// Pastes the text, and then backs out of whatever the program asks.
+fn paste_and_leave(text: Str) {
+  app = start_command(first_day, has_terminal: true)
+  for keys in ["\u{1b}[200~{text}\u{1b}[201~\r", "\u{3}", "\u{4}"] {
+    _ = tasks.sleep(1s)
+    app.type_text(keys)
+  }
+
+  expect app.wait_for_exit(1s) == 0
+}
+
+test "however a span line is garbled, the span before keeps its notes" (
+  garbling: Garbling,
+  words: Words,
+  remark: Words?,
+  is_pasted: Bool,
+) with scenarios {
+  with_tool(() => {
+    _ = answer("span 1\n12 9 9 0 0 0")
+    before = answer("span 1")
+
+    var name = words.map(word => word.text).join(" ")
+    if remark is some(counted) {
+      name += " #" + counted.map(word => " 4 {word.text}").join("")
+    }
+
+    text = "span 1\n{garbling.of(name)}\n12 5 0 0 0 5\n107 5 5 0 0 0\nremove 12"
+    if is_pasted { paste_and_leave(text) } else { _ = run_command(first_day, input: text) }
+    expect answer("span 1") == before
   })
 }
 
