@@ -30,9 +30,9 @@
 - A saved session is refused as damaged, and never replaced, if an entry in it wouldn't be accepted, an
   element of a span has two notes, or a span's name is spelled in two ways.
 - A line that begins with `#` is a comment.
-- In piped input, a line that's no command or entry leaves no span chosen, in case it was a mistyped `span`.
-  A line counts as an entry if it begins with an element's code or name, or has five numbers, or has three
-  and begins with a whole number or with letters that fit just one element.
+- In piped input, a line that can't be read leaves no span chosen, in case it was meant to change the span.
+  An element with five quantities that fail the entry's check does keep the span.
+- At a terminal, a paste stops at the first line that can't be done, or whose menu is closed with no choice.
 - A session is a day on which the notes changed, in local time. Only the latest can be changed, an earlier
   `--date` shows the notes as they stood then, and a future date is refused.
 - Past sessions are totaled with the importance that's given now.

@@ -22,8 +22,9 @@ severe quantities. `help` lists the other commands.
 A line turns red as soon as it can't add up, and stays in the editor until it does. Tab finds an element
 from a few letters, Up recalls the span's saved notes, and `span` alone opens a menu of spans.
 
-Piped input goes on after a refused line, and then exits with 1. Exit code 2 means that the program
-couldn't go on, as when a file is damaged or can't be saved.
+Piped input goes on after a refused line, and then exits with 1. After a line that can't be read at all,
+entries are refused until the next `span`. Exit code 2 means that the program couldn't go on, as when a
+file is damaged or can't be saved.
 
 ## The owner's file
 [example/owner.txt](example/owner.txt) is a sample. A `#` starts a comment.
@@ -65,7 +66,7 @@ also say nothing of a calculation that overflows, which would stop the program.
   reports say when notes were carried over.
 - Each element's code, name, group and unit stay as they are. Nobody has checked them against the manual.
 - Notes survive from session to session, a crash, a power loss, a failing disk and two runs at once.
-- In piped input, the entries after a mistyped `span` don't land on the span before.
+- Piped or pasted, the entries after a garbled `span` line don't land on the span before.
 - Element search, the line editor and the menu.
 - A 200-span viaduct with the largest quantities is forecast for 1000 years.
 

@@ -82,8 +82,8 @@ fn means_one_element(word: Str) -> Bool {
   true
 }
 
-// Whether a line was surely meant as an entry. A few numbers don't show that, since a mistyped
-// `span` may have some in its name, and the entries after it mustn't go to the span before.
+// Whether a line was likely meant as an entry. It's a guess, so it only chooses how to word a
+// refusal.
 fn looks_like_entry(words: [Str]) -> Bool {
   [first, ..] = words else return false
   if elements.named(first) is not none { return true }

@@ -26,8 +26,8 @@ fn read(edit editor: prompt.Input) -> prompt.LineResult {
   })
 }
 
-// Returns the command that the menu's answer stands for.
-fn ask_for_span(session: Session) -> commands.Command {
+// Returns the command that the menu's answer stands for, or none if the menu was closed.
+fn ask_for_span(session: Session) -> commands.Command? {
   spans = session.notes().spans()
   if spans.is_empty() { return :spans }
 
@@ -37,7 +37,7 @@ fn ask_for_span(session: Session) -> commands.Command {
     menu.select() catch screen_io.Interrupted(_) { none }
   })
 
-  if choice is some(at) { :span(spans[at]) } else { :nothing }
+  :span(spans[try choice])
 }
 
 pub fn run(edit session: Session) {
@@ -49,10 +49,20 @@ pub fn run(edit session: Session) {
       :eof => return
     }
 
-    for line in text.lines() {
+    lines = text.lines()
+    for at, line in lines {
       var command = commands.parse(line)
       if command is :quit { return }
-      if command is :spans { command = ask_for_span(session) }
+      if command is :spans {
+        command = ask_for_span(session) else {
+          if at + 1 < lines.size {
+            io.print_error("Not done: no span was chosen, so the paste stops here")
+          }
+
+          break
+        }
+      }
+
       answer = session.run(command) catch refusal {
         io.print_error("Not done: {refusal}")
         break

@@ -9,6 +9,7 @@ import time { Date }
 import zone
 import ./archive { Archive }
 import ./commands
+import ./entries { Slip }
 import ./interactive
 import ./owner { Policy }
 import ./session { Session }
@@ -43,22 +44,22 @@ fn read_lines(edit session: Session) -> u8 {
   var input = io.stdin(), line_number = 0, exit_code: u8 = 0
   while input.read_line() is some(line) {
     line_number += 1
-    {
-      command = commands.parse(line.utf8_lossy())
-      if command is :quit { break }
-      show(session.run(command))
-    } catch refusal {
+    command = commands.parse(line.utf8_lossy()) catch mistake {
+      exit_code = complain(line_refused, "line {line_number}: {mistake}")
+
+      // Only a slip shows that the whole line was an entry. Any other may have been meant to change
+      // the span, and the entries after it mustn't overwrite the notes of the span before.
+      if mistake is not Slip(_) { session.leave_span() }
+      continue
+    }
+
+    if command is :quit { break }
+    show(session.run(command)) catch refusal {
       if refusal is io.Error(_) | archive.Damaged(_) {
         return complain(could_not_go_on, "line {line_number}: {refusal}")
       }
 
       exit_code = complain(line_refused, "line {line_number}: {refusal}")
-
-      // The line may have been meant to change the span. The entries after it were written without
-      // seeing this message, and mustn't overwrite the notes of the span before.
-      if refusal is commands.NotUnderstood(_) | commands.Mistake(:unprintable_name) {
-        session.leave_span()
-      }
     }
   }
 

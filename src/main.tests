@@ -111,7 +111,7 @@ test "a refused entry leaves the notes as they were" with scenarios {
   })
 }
 
-test "entries after a garbled span line don't land on the span before" with scenarios {
+test "entries after a line that can't be read don't land on the span before" with scenarios {
   with_tool(() => {
     garbled = each(
       "spna 2",
@@ -128,6 +128,13 @@ test "entries after a garbled span line don't land on the span before" with scen
       "12",
       "spna 2 # 4 girders 8 bearings 2 joints 1 deck",
       "330 6 6 0 0 0span 2",
+      "spna 1 2 3 4 5",
+      "17 9 9",
+      "elast 8 6 1",
+      "elast 8 6 1O 0 0",
+      "railing 9 9 0 0 0",
+      "xyz 9 9 0 0 0",
+      "years 0",
     )
     outcome = run_command(first_day, input: "span 1\n12 9 9 0 0 0\n{garbled}\n12 5 5 0 0 0\n")
     expect outcome.stderr.ends_with("rollup: line 4: choose a span first, as in: span 1\n")
@@ -137,7 +144,7 @@ test "entries after a garbled span line don't land on the span before" with scen
 test "entries after a slip in an entry stay on their span" with scenarios {
   with_tool(() => {
     slip =
-      each("12", "17 9 9", "elast 8 6 1", "elast 8 6 1O 0 0", "railing 9 9 0 0 0", "xyz 9 9 0 0 0")
+      each("12 9 8 0 0 0", "12 9 10 -1 0 0", "12 0 0 0 0 0", "elast 8 7.5 0.5 0 0", "remove 13")
     outcome = run_command(first_day, input: "span 1\n{slip}\n12 5 5 0 0 0\n")
     expect outcome.exit_code == 1
     expect outcome.stderr.lines().size == 1
