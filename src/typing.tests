@@ -26,6 +26,11 @@ test "elements are offered only where one belongs" {
   expect complete(each("span e", "12 100 ")).candidates == []
 }
 
+test "Tab doesn't turn a mistyped code into another element" {
+  expect complete(each("17", "19", "remove 17")).candidates == []
+  expect complete("12").candidates == ["concrete-deck"]
+}
+
 test "a recalled note reads back as the same entry" (element: elements.Element, states: [u16; 4]) {
   scale = if element.unit() == :each { 100 } else { 1 }
   amounts = states.map(each => entries.Amount.units((Int(each) + 1) * scale))
