@@ -31,6 +31,24 @@ test "Tab doesn't turn a mistyped code into another element" {
   expect complete("12").candidates == ["concrete-deck"]
 }
 
+test "Tab offers the element that a word means, and never settles on one that it doesn't" (
+  element: elements.Element,
+  picks: [u8; 3],
+  is_code: Bool,
+) {
+  source = if is_code { "{element.code}" } else { element.label().replace(" ", "") }
+  positions = Set.of(picks.map(pick => Int(pick) % source.size)).keys().sorted()
+  word = positions.map(at => Text(source[at..at + 1])).join("")
+
+  offered = complete(each("", "remove ", "forecast ") + word).candidates
+  meant = elements.identify(word) catch _ {
+    expect offered.size != 1
+    return
+  }
+
+  expect offered.has(meant.title())
+}
+
 test "a recalled note reads back as the same entry" (element: elements.Element, states: [u16; 4]) {
   scale = if element.unit() == :each { 100 } else { 1 }
   amounts = states.map(each => entries.Amount.units((Int(each) + 1) * scale))
