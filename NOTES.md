@@ -26,6 +26,7 @@
 - Quantities have at most two decimals, and are never rounded on entry. A forecast gives expected values,
   so it may show a fraction of a bearing.
 - Letters stand for an element only if they fit just one. Names that have the letters unbroken are tried first.
+  A word with a digit has to be a whole code, for Tab too. `find` matches parts of codes.
 - Span names ignore case. Numbered spans are listed first, in order. A span exists while it has a note.
 - A saved session is refused as damaged, and never replaced, if an entry in it wouldn't be accepted, an
   element of a span has two notes, or a span's name is spelled in two ways.

@@ -103,15 +103,20 @@ pub fn named(word: Str) -> Element? {
   Element.all.first_where(element => "{element.code}" == name or element.title() == name)
 }
 
+// Returns the elements that a word could stand for, with the best match first.
+pub fn could_mean(word: Str) -> List<Element> {
+  if not word.bytes.any(byte => byte.is_digit()) { return search(word) }
+
+  // A mistyped code mustn't match a longer one, as 17 would match 107.
+  if named(word) is some(element) { [element] } else { [] }
+}
+
 // Returns the one element that a code, a name or a few letters can mean. It never picks the best of
 // several, since a wrong pick would overwrite another element's note.
 pub fn identify(word: Str) -> Element {
   if named(word) is some(element) { return element }
 
-  // A mistyped code mustn't match a longer one, as 17 would match 107.
-  if word.bytes.any(byte => byte.is_digit()) { fail Unidentified { word, candidates: [] } }
-
-  loose = search(word)
+  loose = could_mean(word)
   unbroken = loose.filter(element => element.title().contains(word.lower_ascii()))
   candidates = if unbroken.is_empty() { loose } else { unbroken }
   [element] = candidates[..] else fail Unidentified { word, candidates }

@@ -56,5 +56,5 @@ pub fn complete(before: Str) -> ui.Completions {
     return ui.no_completions(before)
   }
 
-  ui.Completions { start, candidates: elements.search(letters).map(element => element.title()) }
+  ui.Completions { start, candidates: elements.could_mean(letters).map(element => element.title()) }
 }
