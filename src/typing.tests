@@ -26,6 +26,11 @@ test "elements are offered only where one belongs" {
   expect complete(each("span e", "12 100 ")).candidates == []
 }
 
+test "elements are offered after a command in either case" {
+  expect complete(each("REMOVE elastom", "Forecast elastom", "Find elastom")).candidates
+    == ["elastomeric-bearing"]
+}
+
 test "Tab doesn't turn a mistyped code into another element" {
   expect complete(each("17", "19", "remove 17")).candidates == []
   expect complete("12").candidates == ["concrete-deck"]
