@@ -52,7 +52,7 @@ pub fn highlight(line: Str) -> List<tui.StyledRange> {
 pub fn complete(before: Str) -> ui.Completions {
   start = if before.find_last(' ') is some(space) { space + 1 } else { 0 }
   letters = before[start..]
-  if before[..start].trim() is not "" | "remove" | "forecast" | "find" {
+  if before[..start].trim().lower_ascii()[..] is not "" | "remove" | "forecast" | "find" {
     return ui.no_completions(before)
   }
 
