@@ -95,6 +95,18 @@ test "named spans follow any numbered one as they were entered, and ignore case 
   })
 }
 
+test "a span isn't counted twice for a leading zero or a character that can't be seen"
+    with scenarios {
+  with_tool(() => {
+    (name, again) =
+      each(("1", "01"), ("Pier 07", "pier 7"), ("Pier B", "Pier\u{a0}B"), ("2", "2\u{200b}"))
+    _ = answer("span {name}\n12 9 9 0 0 0")
+    _ = answer("span {again}\n12 9 0 9 0 0", second_day)
+    expect answer("span", second_day) == "Span {name}\n"
+    expect answer("rollup", second_day).contains("Whole bridge: health index 66.7\n")
+  })
+}
+
 test "a refused entry leaves the notes as they were" with scenarios {
   with_tool(() => {
     outcome =
