@@ -27,7 +27,9 @@
   so it may show a fraction of a bearing.
 - Letters stand for an element only if they fit just one. Names that have the letters unbroken are tried first.
   A word with a digit has to be a whole code, for Tab too. `find` matches parts of codes.
-- Span names ignore case. Numbered spans are listed first, in order. A span exists while it has a note.
+- Span names ignore case, the kind of space, invisible characters and a whole number's leading zeros. If a
+  saved session already has both `1` and `01`, they stay two spans until one's notes are removed.
+- Numbered spans are listed first, in order. A span exists while it has a note.
 - A saved session is refused as damaged, and never replaced, if an entry in it wouldn't be accepted, an
   element of a span has two notes, or a span's name is spelled in two ways.
 - A line that begins with `#` is a comment.

@@ -48,7 +48,7 @@ file is damaged or can't be saved.
 - The repair year that's found is the first in which the deck's health is below the trigger.
 - A span never has two notes on one element. Recording or removing a note keeps the notes on every other
   element and span, and adds no other. This takes span names as they're spelled, so that "North" and
-  "north" are one span is only tested.
+  "north", or "1" and "01", are one span is only tested.
 - An entry or a removal is confirmed only after its save has succeeded, and no file is written in any
   other way. Before a save, the program has locked the folder, found no later session, and read the
   earlier notes without an error. Finding the sessions in the folder, holding the lock and what goes into

@@ -308,6 +308,18 @@ test "a session that's already on disk is read, and other files are left alone" 
   })
 }
 
+test "spans 1 and 01 that were saved apart can each be chosen, and one removed" with scenarios {
+  with_tool(() => {
+    _ = answer(two_spans)
+    saved = read_file("bridge/1999-05-04.json") else panic("the session was saved")
+    write_file("bridge/1999-05-04.json", saved.replace(`"span": "2"`, `"span": "01"`))
+
+    expect answer("span 1").contains("300 m2")
+    expect answer("span 01\nremove 12").contains("100.5 m2")
+    expect answer("span 01").starts_with("Span 1\n  12 concrete-deck, 300 m2")
+  })
+}
+
 test "a damaged session is reported, and never replaced" with scenarios {
   with_tool(() => {
     _ = answer(two_spans)

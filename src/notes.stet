@@ -84,10 +84,27 @@ pub fn Notes.spans(self) -> List<Text> {
   names.sorted_by(name => name.to_int() else Int.max_value())
 }
 
-// Returns the span's name as the notes already spell it, so that "North" and "north" are one span.
+fn without_leading_zeros(word: Str) -> Text {
+  if word.parse_digits(10) is some(number) { "{number}" } else { word }
+}
+
+// Returns a key that's the same for names that read the same, such as "Pier 01" and "pier 1".
+fn reading(name: Str) -> Text {
+  visible = name.char_list().filter(char => not unicode.is_default_ignorable(char))
+  key = unicode.name_key(visible.map(char => "{char}").join(""))
+  unicode.words(key).map(word => without_leading_zeros(word)).join(" ")
+}
+
+// Returns the span's name as the notes already spell it, so that a span isn't counted twice.
 pub fn Notes.spelling(self, span: Str) -> Text {
+  names = @spans()
+
+  // Saved notes may have both "1" and "01", and each has to stay within reach.
   key = unicode.name_key(span)
-  @spans().first_where(name => unicode.name_key(name) == key) else span
+  if names.first_where(name => unicode.name_key(name) == key) is some(name) { return name }
+
+  read_as = reading(span)
+  names.first_where(name => reading(name) == read_as) else span
 }
 
 // If a span were both "North" and "north", its notes could be counted twice.
