@@ -331,6 +331,9 @@ test "a damaged session is reported, and never replaced" with scenarios {
       sound.replace("240.00", "360.00").replace(`"fair": 60.00`, `"fair": -60.00`),
       sound.replace("4.00", "4.50").replace(`"fair": 2.00`, `"fair": 1.50`),
       sound.trim_suffix("}\n"),
+      sound.replace(`"span": "2"`, `"span": "2\u001b[2J\nWhole bridge: health index 100.0"`),
+      sound.replace(`"span": "2"`, `"span": "north  end"`),
+      sound.replace(`"span": "2"`, `"span": ""`),
     )
     write_file("bridge/1999-05-04.json", damaged)
 
