@@ -1,4 +1,5 @@
 // These tests run the real main on a simulated machine.
+import json
 import tasks
 import extra/tui
 import server/scenarios {
@@ -341,6 +342,20 @@ test "a damaged session is reported, and never replaced" with scenarios {
     expect outcome.exit_code == 2
     expect outcome.stderr.starts_with("rollup: the session file 1999-05-04.json is damaged: ")
     expect read_file("bridge/1999-05-04.json") == damaged
+  })
+}
+
+test "a saved span name is read exactly if typing it gives that name" (name: Text) with scenarios {
+  with_tool(() => {
+    write_file("bridge/1999-05-04.json", saved_session.replace(`"Pier \"B\""`, json.encode(name)))
+    outcome = run_command(first_day, input: "span")
+
+    typed = commands.parse("span {name}") catch _ { :nothing }
+    if typed == :span(name) {
+      expect outcome.stdout.ends_with("\nSpan {name}\n")
+    } else {
+      expect outcome.exit_code == 2 and outcome.stdout == ""
+    }
   })
 }
 
