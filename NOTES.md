@@ -31,7 +31,7 @@
   saved session already has both `1` and `01`, they stay two spans until one's notes are removed.
 - Numbered spans are listed first, in order. A span exists while it has a note.
 - A saved session is refused as damaged, and never replaced, if an entry in it wouldn't be accepted, an
-  element of a span has two notes, or a span's name is spelled in two ways.
+  element of a span has two notes, or a span's name couldn't be typed or is also there in another case.
 - A line that begins with `#` is a comment.
 - In piped input, a line that can't be read leaves no span chosen, in case it was meant to change the span.
   An element with five quantities that fail the entry's check does keep the span.

@@ -3,6 +3,7 @@ import time { Date }
 import ./elements { Element }
 import ./entries { Amount, Entry, Figures }
 import ./forecast { Horizon }
+import ./notes
 
 pub type Command =
   | nothing
@@ -98,11 +99,7 @@ fn parse_horizon(word: Str) -> Horizon {
 }
 
 fn parse_span(name: Str) -> Text {
-  // U+FFFD stands for bytes that weren't UTF-8, so two different names could come out the same.
-  if name.char_list().any(char => char.is_unsafe_to_print() or Int(char) == 0xfffd) {
-    fail Mistake.unprintable_name
-  }
-
+  if not notes.is_span_name(name) { fail Mistake.unprintable_name }
   name
 }
 

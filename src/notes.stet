@@ -8,6 +8,13 @@ import ./states { States }
 
 pub data Note { span: Text, entered: Date, entry: Entry }
 
+// Whether this is printable words, with one space between each and the next.
+pub fn is_span_name(name: Str) -> Bool {
+  // U+FFFD stands for bytes that weren't UTF-8, so two different names could come out the same.
+  name.char_list().all(char => not char.is_unsafe_to_print() and Int(char) != 0xfffd)
+    and name.split(' ').all(word => not word.is_empty())
+}
+
 pub fn Note.is_about(self, span: Str, element: Element) -> Bool {
   @span == span and @entry.element == element
 }
