@@ -50,13 +50,14 @@ file is damaged or can't be saved.
   element and span, and adds no other. This takes span names as they're spelled, so that "North" and
   "north", or "1" and "01", are one span is only tested.
 - An entry or a removal is confirmed only after its save has succeeded, and no file is written in any
-  other way. Before a save, the program has locked the folder, found no later session, and read the
-  earlier notes without an error. Finding the sessions in the folder, holding the lock and what goes into
-  the file are only tested.
+  other way. Before a save, the program has locked the folder, found no later session, and had no
+  error in recalling the notes. Finding the sessions in the folder, which one is recalled, holding the
+  lock, which file is written and what goes into it are only tested.
 
 The proofs stop at the calculations and the order of saving. Reading lines and files into numbers, passing
-on the owner's settings, and putting the results in the right rows of a report are only tested. The proofs
-also say nothing of a calculation that overflows, which would stop the program.
+the notes and the owner's settings to a calculation, and putting the results in the right rows of a report
+are only tested. The proofs also say nothing of a calculation that overflows, which would stop the
+program.
 
 ## What's only tested
 - On generated bridges and owners' files, the printed rollup and both kinds of forecast match a
