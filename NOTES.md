@@ -5,19 +5,8 @@
   session with the date when it was entered, and a forecast starts every note from the latest session.
   This can put off a repair. With the sample notes dated 2010, span 2's deck is due in 2017, and entering
   one railing in 2027 moves that to 2034. The alternative is to age each note from its own date.
-- **How is the health index formed?** SPEC.md says only that it's weighted by importance. Good, fair,
-  poor and severe count as 1, 2/3, 1/3 and 0. Each element type is pooled over the spans in question,
-  and the index is the mean of the types' health, weighted by importance. So square meters are never
-  added to meters, and a large deck doesn't drown out a few bearings. But 5000 m2 of severe deck and
-  1 m2 each of two other good decks score 66.7, and a bridge can score higher than any of its spans.
-  The alternative is to weight by quantity times a unit cost.
-- **Who sets importance and the repair trigger?** SPEC.md gives no values. The owner's file may set
-  both, and the defaults are our own guesses, which an owner should check.
-- **Are the element codes right?** They need checking against the AASHTO manual.
 - **May a comment follow a span's name?** It can't, so `span 2 # note` is another span than `span 2`, and
   both are totaled. If `#` began a comment there, `Pier # 3` and `Pier # 4` would overwrite each other.
-- **Should `1.500` be refused?** It's read as 1.5, though some write 1500 that way. Refusing it would also
-  refuse notes that are exported with three decimals.
 
 ## Rules that must always hold
 1. An entry is accepted only if its four state quantities are non-negative and sum exactly to its total.
@@ -48,6 +37,8 @@
 - A session is a day on which the notes changed, in local time. Only the latest can be changed, an earlier
   `--date` shows the notes as they stood then, and a future date is refused. A run that goes on past
   midnight keeps the date on which it began.
+- In the health index, good, fair, poor and severe count as 1, 2/3, 1/3 and 0. Each element type is pooled
+  over the spans in question, and the index is the mean of the types' health, weighted by importance.
 - Past sessions are totaled with the importance that's given now.
 - Health is rounded to the nearest tenth. The trigger applies to each span's deck by itself, and a deck
   that's exactly at the trigger isn't below it.

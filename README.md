@@ -35,6 +35,14 @@ file is damaged or can't be saved.
   and railings 1.
 - `trigger HEALTH` is the health below which a deck is due for repair. The default is 60.
 
+## Limits
+- The index weights element types by importance alone, whatever their size. So 5000 m2 of severe deck and
+  1 m2 each of two other good decks score 66.7, and a bridge can score higher than any of its spans.
+- The default importance and trigger are guesses, for the owner to check. The owner should check the
+  element codes too, against the AASHTO manual.
+- A point is always a decimal point, so `1.500` is 1.5.
+- If the output is closed early, as by `| head`, the run ends, and later lines aren't entered.
+
 ## What's proved
 - An entry's numbers are accepted exactly when the states are non-negative and sum to the total, the
   total is above 0 and at most a billion, and bearings are whole.
