@@ -1,22 +1,23 @@
 # Notes
 
 ## Open questions
-- **Is a note that wasn't entered again still true?** We take it to be. It's carried into the new
-  session with the date when it was entered, and a forecast starts every note from the latest session.
-  This can put off a repair. With the sample notes dated 2010, span 2's deck is due in 2017, and entering
-  one railing in 2027 moves that to 2034. The alternative is to age each note from its own date.
 - **May a comment follow a span's name?** It can't, so `span 2 # note` is another span than `span 2`, and
   both are totaled. If `#` began a comment there, `Pier # 3` and `Pier # 4` would overwrite each other.
 
 ## Rules that must always hold
 1. An entry is accepted only if its four state quantities are non-negative and sum exactly to its total.
 2. A transition table is accepted only if each row sums to exactly 1000 and moves nothing to a better state.
-3. Every forecast year preserves each element's total quantity exactly, as computed and as printed.
+3. Every forecast year preserves each element's total quantity exactly, as computed and as printed. So
+   does aging a note.
 4. The health index lies between 0 and 100, and never rises from one forecast year to the next.
-5. A deck's repair year is the first year in which its printed health is below the trigger.
+5. A deck's repair year is the first year, from its note's own, in which its printed health is below the
+   trigger.
 6. An accepted note is never lost: the next session starts from it, and past sessions stay as they were.
 7. A span has at most one note on each element.
 8. Each forecast year follows from the one before by that element's own table.
+9. Entering or removing one note never changes another note's forecast quantities for any year, or its
+   repair year. It may only change which years are shown.
+10. Every session that the program has saved still opens, with every note within reach.
 
 ## Other rules
 - The elements are a built-in list of AASHTO deck, girder, joint, bearing and railing codes. Entering one
@@ -29,7 +30,8 @@
   saved session already has both `1` and `01`, they stay two spans until one's notes are removed.
 - Numbered spans are listed first, in order. A span exists while it has a note.
 - A saved session is refused as damaged, and never replaced, if an entry in it wouldn't be accepted, an
-  element of a span has two notes, or a span's name couldn't be typed or is also there in another case.
+  element of a span has two notes, a note is dated after the session, or a span's name couldn't be typed
+  or is also there in another case.
 - A line that begins with `#` is a comment.
 - In piped input, a line that can't be read leaves no span chosen, in case it was meant to change the span.
   An element with five quantities that fail the entry's check does keep the span.
@@ -42,5 +44,11 @@
 - Past sessions are totaled with the importance that's given now.
 - Health is rounded to the nearest tenth. The trigger applies to each span's deck by itself, and a deck
   that's exactly at the trigger isn't below it.
-- A forecast looks 30 years ahead unless `years` sets 1 to 1000 for this run. It assumes no repairs, and
-  is refused if any element in it has no table.
+- A forecast ends 30 years after the latest session's year, unless `years` sets 1 to 1000 for this run. It
+  assumes no repairs, and is refused if any element in it has no table.
+- A note wears from the year in which it was entered. Only calendar years count, so December 31 to
+  January 1 is one year. `rollup`, `history` and the saved sessions keep the quantities as inspected.
+- `forecast` starts in the latest session's year, and ends by counting any notes from an earlier year.
+  `forecast ELEMENT` starts in its note's year, and has the note's date in its heading.
+- A deck "is already below" the trigger if it was as entered. Otherwise it "fell below" in a year before
+  the latest session's, and "falls below" in that year or a later one.
