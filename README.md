@@ -80,5 +80,6 @@ program.
 - A 200-span viaduct with the largest quantities is forecast for 1000 years.
 
 ## What's checked as it runs
-A saved session is checked whenever it's read: each entry, one note on each element of a span, and that
-each span's name could be typed and isn't also there in another case. Arithmetic is checked for overflow.
+A saved session is checked whenever it's read: each entry, one note on each element of a span, that no note
+is dated after the session, and that each span's name could be typed and isn't also there in another case.
+Arithmetic is checked for overflow.

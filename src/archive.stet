@@ -50,6 +50,8 @@ pub fn Archive.latest(self, date: Date) -> Date? {
 }
 
 pub fn Archive.load(self, date: Date) -> Notes {
+  claim if succeeds { result.all.all(note => note.entered <= date) }
+
   contents = io.read(@file(date))
   saved = json.decode_saved<SessionFile>(contents) catch e { fail Damaged { date, reason: "{e}" } }
   notes = Notes.of(saved.notes)
@@ -60,6 +62,10 @@ pub fn Archive.load(self, date: Date) -> Notes {
 
   if not notes.has_one_spelling_each() {
     fail Damaged { date, reason: "a span's name is spelled in two ways" }
+  }
+
+  if notes.all.any(note => note.entered > date) {
+    fail Damaged { date, reason: "a note is dated after the session" }
   }
 
   notes

@@ -345,6 +345,37 @@ test "a damaged session is reported, and never replaced" with scenarios {
   })
 }
 
+// A note on a concrete deck that has nothing poor or severe.
+data SavedDeck { span: Text, entered: Text, good: Int, fair: Int = 0 }
+
+fn write_session(date: Str, decks: [SavedDeck]) {
+  notes = decks.map(deck => """
+      \{"span": "{deck.span}", "entered": "{deck.entered}", "entry": \{
+        "element": "concrete_deck", "total": {deck.good + deck.fair},
+        "good": {deck.good}, "fair": {deck.fair}, "poor": 0, "severe": 0
+      }}
+      """)
+  write_file("bridge/{date}.json", `{"notes": [` + notes.join(", ") + "]}")
+}
+
+test "a session is damaged if a note in it is dated after it" with scenarios {
+  with_tool(() => {
+    write_session("2024-01-01", [
+      SavedDeck { span: "1", entered: "2024-01-01", good: 10 },
+      SavedDeck { span: "2", entered: each("2024-01-02", "2025-01-01", "9999-12-31"), good: 10 },
+    ])
+    damaged = read_file("bridge/2024-01-01.json")
+
+    expect run_command("bridge --date 2024-06-01", input: "rollup\nspan 3\n12 1 1 0 0 0")
+      == CommandResult {
+        exit_code: 2,
+        stderr: "rollup: the session file 2024-01-01.json is damaged: a note is dated after the session\n",
+      }
+
+    expect read_file("bridge/2024-01-01.json") == damaged
+  })
+}
+
 test "a saved span name is read exactly if typing it gives that name" (name: Text) with scenarios {
   with_tool(() => {
     write_file("bridge/1999-05-04.json", saved_session.replace(`"Pier \"B\""`, json.encode(name)))
