@@ -594,6 +594,24 @@ test "both kinds of forecast say what was carried over, and don't age it" with s
   })
 }
 
+const sample_notes: Str = embed "../example/notes.txt"
+const sample_owner: Str = embed "../example/owner.txt"
+
+test "entering a railing ten years on doesn't put off a deck's repair" with scenarios {
+  with_tool(() => {
+    write_file("owner.txt", sample_owner)
+    _ = answer(sample_notes, "bridge --date 2017-05-04")
+    input = each("forecast", "span 2\nforecast 12")
+    later = "bridge --date 2027-01-07 --owner owner.txt"
+    expect answer(input, later)
+      .contains("Span 2: 12 concrete-deck falls below the repair trigger of 70.0 in 2024\n")
+
+    _ = answer("span 1\n330 60 50 10 0 0", later)
+    expect answer(input, later)
+      .contains("Span 2: 12 concrete-deck fell below the repair trigger of 70.0 in 2024\n")
+  })
+}
+
 test "every kind of deck has a repair year, and nothing else has" with scenarios {
   with_tool(() => {
     codes = elements.Element.all.map(element => element.code)
