@@ -864,3 +864,60 @@ test "across runs and sessions, the notes are the last ones entered" (steps: Ste
     }
   })
 }
+
+type YearsOn = Int where 0 <= it <= 12
+data Visit { years_on: YearsOn, is_deck: Bool, is_removal: Bool, fair: u8 }
+type Visits = List<Visit> where 1 <= it.size <= 4
+
+// Returns the year and the figures of each row that a forecast has for its first element.
+fn first_rows(report: Str) -> List<(Int, Text)> {
+  below = report.cut_text("Health\n").1 else panic("there's a table")
+  var rows = List<(Int, Text)>()
+  for line in below.lines() {
+    words = line.words().list()
+    if words.size < 7 or rows.size > 0 and words.size > 8 { break }
+    year = words.first_where(word => word.size == 4)?.to_int() else panic("a row has a year")
+    rows.push((year, words.last_items(6).join(" ")))
+  }
+
+  rows
+}
+
+// Returns what follows "falls" or "fell" in the line on span 1's concrete deck.
+fn repair_verdict(report: Str) -> Text {
+  line = report.lines().last_where(each => each.starts_with("Span 1: 12 concrete-deck "))
+  line?.cut_text(" below ").1 else panic("the deck has a repair line")
+}
+
+test "whenever other notes come and go, a deck keeps its quantities and its repair year" (
+  fair: u8,
+  visits: Visits,
+) with scenarios {
+  with_tool(() => {
+    write_file("owner.txt", sample_owner.replace("table 12", "table 12 38"))
+    var year = 1970
+    alone = answer(
+      "span 1\n12 300 {300 - Int(fair)} {fair} 0 0\nyears 80\nforecast 12",
+      "bridge --date {year}-06-01 --owner owner.txt",
+    )
+    quantities = Map.of_pairs(first_rows(alone))
+
+    for visit in visits {
+      year += visit.years_on
+      arguments = "bridge --date {year}-06-01 --owner owner.txt"
+      code = if visit.is_deck { 38 } else { 330 }
+      entry = "{code} 300 {300 - Int(visit.fair)} {visit.fair} 0 0"
+      _ = run_command(
+        arguments,
+        input: "span 1\n" + if visit.is_removal { "remove {code}" } else { entry },
+      )
+
+      for input in ["forecast", "span 1\nforecast 12"] {
+        report = answer(input, arguments)
+        expect first_rows(report).size >= 4
+        for (shown, figures) in first_rows(report) { expect quantities.get(shown) == figures }
+        expect repair_verdict(report) == repair_verdict(alone)
+      }
+    }
+  })
+}
