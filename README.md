@@ -10,6 +10,8 @@ whole bridge with a health index, and forecasts when each deck falls below the r
 
 The first argument is the folder that keeps one bridge's sessions. Each entry is saved as it's accepted,
 and the next session starts from those notes. `--date 2026-10-05` dates a session that's typed up later.
+A note that isn't entered again is carried over, and a forecast ages it from the year in which it was
+entered.
 
 The last command above prompts for lines. An entry is an element, its total, and its good, fair, poor and
 severe quantities. `help` lists the other commands.
@@ -50,10 +52,14 @@ file is damaged or can't be saved.
   nothing to a better state.
 - Each forecast year is the year before times that element's own table, to within three trillionths of a
   unit in each state. It keeps each element's total exactly, and moves none of it to a better state.
+- A note's quantities in a forecast year are the entered ones, worn by its own table once for each calendar
+  year since it was entered, with the same total. So no other note changes them, and nor does the year in
+  which the forecast starts.
 - An element's total over several spans is the sum of those spans, state by state. The four figures that
   are rounded for printing add up to the total, and each is less than 0.01 from its quantity.
 - The health index is from 0 to 100, and never rises from one forecast year to the next.
-- The repair year that's found is the first in which the deck's health is below the trigger.
+- The repair year that's found is the first in which the deck's health is below the trigger. That the search
+  starts in the note's own year is only tested.
 - A span never has two notes on one element. Recording or removing a note keeps the notes on every other
   element and span, and adds no other. This takes span names as they're spelled, so that "North" and
   "north", or "1" and "01", are one span is only tested.
@@ -68,9 +74,10 @@ are only tested. The proofs also say nothing of a calculation that overflows, wh
 program.
 
 ## What's only tested
-- On generated bridges and owners' files, the printed rollup and both kinds of forecast match a
-  floating-point Markov chain and a plain formula for the index: quantities to within 0.01, and health to
-  the nearest tenth. The repair year agrees with the health that's printed.
+- On generated bridges and owners' files, with notes of different ages, the printed rollup and both kinds
+  of forecast match a floating-point Markov chain and a plain formula for the index: quantities to within
+  0.01, and health to the nearest tenth. The repair year agrees with the health that's printed.
+- As other notes come and go over the years, a deck's printed quantities and repair year stay the same.
 - The default importance, trigger and horizon, that every report uses the owner's settings, and that
   reports say when notes were carried over.
 - Each element's code, name, group and unit stay as they are. Nobody has checked them against the manual.

@@ -1,7 +1,9 @@
-// Advances a bridge's parts year by year.
+// Advances a bridge's notes year by year, each from the year in which it was entered.
+import time
 import ./elements { Element }
 import ./health { Health, Part }
-import ./states
+import ./notes { Note }
+import ./states { States }
 import ./transitions { Table }
 
 // Every year is kept in memory, and no bridge is planned for longer than this.
@@ -40,10 +42,44 @@ fn next_year(year: Year, tables: Map<Element, Table>) -> Year {
   }
 }
 
-// Returns the present, and then each year up to the horizon.
-pub fn run(parts: List<Part>, tables: Map<Element, Table>, horizon: Horizon) -> List<Year> {
-  claim succeeds == parts.all(part => tables.has(part.element))
-  claim if succeeds { result.size == horizon + 1 and result[0].parts == parts }
+// What the states come to after this many years of the table.
+spec fn worn(yearly: Table, start: States, years: Int) -> States {
+  if years <= 0 { start } else { yearly.advance(worn(yearly, start, years - 1)) }
+}
+
+// Whether this is the note in that calendar year. Only the note and its table have a say.
+spec fn is_in_year(part: Part, note: Note, tables: Map<Element, Table>, year: Int) -> Bool {
+  part.element == note.entry.element
+    and tables.get(part.element) is some(yearly)
+    and part.states == worn(yearly, States.of(note.entry), year - note.entered.year)
+}
+
+fn aged(note: Note, tables: Map<Element, Table>, year: Int) -> Part {
+  require tables.has(note.entry.element), note.entered.year <= year
+  claim is_in_year(result, note, tables, year)
+  claim states.has_worn(States.of(note.entry), result.states)
+
+  var part = note.part()
+  for _ in note.entered.year..year { part.states = tables[part.element].advance(part.states) }
+  part
+}
+
+// Returns the notes as they'll be in each calendar year from `first` to `last`.
+pub fn run(notes: [Note], tables: Map<Element, Table>, first: time.Year, last: Int) -> List<Year> {
+  require first <= last, notes.all(note => note.entered.year <= first)
+  claim succeeds == notes.all(note => tables.has(note.entry.element))
+  claim if succeeds { result.size == last - first + 1 }
+  claim if succeeds {
+    health.have_worn(notes.map(note => note.part()), result[0].parts)
+  }
+
+  claim if succeeds {
+    every ahead, year in result {
+      year.parts.size == notes.size
+        and every at, note in notes { is_in_year(year.parts[at], note, tables, first + ahead) }
+    }
+  }
+
   claim if succeeds {
     every at in 1..result.size { health.have_worn(result[at - 1].parts, result[at].parts) }
   }
@@ -52,11 +88,11 @@ pub fn run(parts: List<Part>, tables: Map<Element, Table>, horizon: Horizon) -> 
     every at in 1..result.size { follows(result[at - 1], result[at], tables) }
   }
 
-  missing = parts.filter(part => not tables.has(part.element)).map(part => part.element)
+  missing = notes.map(note => note.entry.element).filter(element => not tables.has(element))
   if not missing.is_empty() { fail NoTable { elements: Set.of(missing).keys() } }
 
-  var years: List<Year> = [Year { parts }]
-  for at in 0..horizon { years.push(next_year(years[at], tables)) }
+  var years: List<Year> = [Year { parts: notes.map(note => aged(note, tables, first)) }]
+  for at in 0..last - first { years.push(next_year(years[at], tables)) }
   years
 }
 
@@ -73,33 +109,64 @@ pub fn years_until_repair(years: [Year], part: Size, trigger: Health) -> Size? {
   years.find_where(year => health.of_element(year.parts[part].states) < trigger)
 }
 
-// However far ahead it is, a year has the parts that were entered, each with its exact total.
+// However old the notes are and however far ahead it is, a year has the parts that were entered,
+// each with its exact total.
 pub proof fn totals_are_kept(
-  parts: List<Part>,
+  notes: [Note],
   tables: Map<Element, Table>,
-  horizon: Horizon,
+  first: time.Year,
+  last: Int,
   ahead: Int,
 ) {
-  require 0 <= ahead <= horizon, parts.all(part => tables.has(part.element))
-  claim health.have_worn(parts, run(parts, tables, horizon)[ahead].parts)
+  require 0 <= ahead <= last - first
+  require notes.all(note => note.entered.year <= first and tables.has(note.entry.element))
+  claim health.have_worn(
+    notes.map(note => note.part()),
+    run(notes, tables, first, last)[ahead].parts,
+  )
 
-  if ahead > 0 { totals_are_kept(parts, tables, horizon, ahead - 1) }
+  if ahead > 0 { totals_are_kept(notes, tables, first, last, ahead - 1) }
+}
+
+// A note that's in two forecasts has the same quantities in each year that both show, whatever
+// other notes they have and whenever they start.
+pub proof fn other_notes_have_no_say(
+  tables: Map<Element, Table>,
+  these: [Note],
+  those: [Note],
+  here: Size,
+  there: Size,
+  first: time.Year,
+  other_first: time.Year,
+  last: Int,
+  other_last: Int,
+  year: Int,
+) {
+  require here < these.size, there < those.size, these[here] == those[there]
+  require first <= year <= last, other_first <= year <= other_last
+  require these.all(note => note.entered.year <= first and tables.has(note.entry.element))
+  require those.all(note => note.entered.year <= other_first and tables.has(note.entry.element))
+  claim run(these, tables, first, last)[year - first].parts[here]
+    == run(those, tables, other_first, other_last)[year - other_first].parts[there]
 }
 
 // Whatever the notes, tables and importance, the index never rises from one year to the next.
 pub proof fn index_never_rises(
-  parts: List<Part>,
+  notes: [Note],
   tables: Map<Element, Table>,
-  horizon: Horizon,
+  first: time.Year,
+  last: Int,
   weights: health.Weights,
   ahead: Int,
 ) {
-  require 1 <= ahead <= horizon, parts.all(part => tables.has(part.element))
-  claim if health.index(run(parts, tables, horizon)[ahead - 1].parts, weights) is some(earlier) {
-    health.index(run(parts, tables, horizon)[ahead].parts, weights) is some(later)
+  require 1 <= ahead <= last - first
+  require notes.all(note => note.entered.year <= first and tables.has(note.entry.element))
+  claim if health.index(run(notes, tables, first, last)[ahead - 1].parts, weights)
+      is some(earlier) {
+    health.index(run(notes, tables, first, last)[ahead].parts, weights) is some(later)
       and later <= earlier
   }
 
-  years = run(parts, tables, horizon)
+  years = run(notes, tables, first, last)
   health.wear_never_raises_the_index(years[ahead - 1].parts, years[ahead].parts, weights)
 }

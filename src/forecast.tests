@@ -1,10 +1,12 @@
+import time { Date }
 import ./entries { Amount, Figures }
 import ./health { Weights }
-import ./states { States }
 
-fn part(element: Element, good: Amount, fair: Amount, poor: Amount, severe: Amount) -> Part {
+// Returns a note that was entered in 2000.
+fn noted(element: Element, good: Amount, fair: Amount, poor: Amount, severe: Amount) -> Note {
   figures = Figures { total: good + fair + poor + severe, good, fair, poor, severe }
-  Part { element, states: States.of(entries.check(element, figures)) }
+  entered = Date.parse("2000-06-01") else panic("that's a date")
+  Note { span: "1", entered, entry: entries.check(element, figures) }
 }
 
 fn tables(element: Element, rows: [[Int; 4]; 4]) -> Map<Element, Table> {
@@ -14,9 +16,9 @@ fn tables(element: Element, rows: [[Int; 4]; 4]) -> Map<Element, Table> {
 const halving = [[500, 500, 0, 0], [0, 500, 500, 0], [0, 0, 500, 500], [0, 0, 0, 1000]]
 
 test "a deck is due in the first year below the trigger, and not in one that's at it" {
-  years = run([part(:timber_deck, 80, 0, 0, 0)], tables(:timber_deck, halving), 3)
+  years = run([noted(:timber_deck, 80, 0, 0, 0)], tables(:timber_deck, halving), 2000, 2003)
   expect years.map(year => health.of_element(year.parts[0].states)) == [100, 83.3, 66.7, 50]
-  expect years[3].parts[0] == part(:timber_deck, 10, 30, 30, 10)
+  expect years[3].parts[0] == noted(:timber_deck, 10, 30, 30, 10).part()
   expect years_until_repair(years, 0, 100) == 1
   expect years_until_repair(years, 0, 50.1) == 3
   expect years_until_repair(years, 0, 50) is none
@@ -24,13 +26,15 @@ test "a deck is due in the first year below the trigger, and not in one that's a
 
 test "rounding doesn't stop a single bearing from wearing" {
   slow = [[999, 1, 0, 0], [0, 1000, 0, 0], [0, 0, 1000, 0], [0, 0, 0, 1000]]
-  years = run([part(:pot_bearing, 1, 0, 0, 0)], tables(:pot_bearing, slow), 693)
+  years = run([noted(:pot_bearing, 1, 0, 0, 0)], tables(:pot_bearing, slow), 2000, 2693)
   expect years[693].parts[0].states.rounded().good == 0.5
 }
 
 test "each element without a table is named once" {
-  parts = [Element.open_joint, :timber_deck, :open_joint].map(element => part(element, 1, 0, 0, 0))
-  expect run(parts, tables(:timber_deck, halving), 1) fails NoTable { elements: [:open_joint] }
+  all = [Element.open_joint, :timber_deck, :open_joint].map(element => noted(element, 1, 0, 0, 0))
+  expect run(all, tables(:timber_deck, halving), 2000, 2001) fails NoTable {
+    elements: [:open_joint],
+  }
 }
 
 // The textbook chain, in floats.
@@ -61,10 +65,10 @@ test "a forecast prints the textbook chain, keeps its total and never gains heal
   hundredths = [Int(start[0]) + 1, Int(start[1]), Int(start[2]), Int(start[3])]
   amounts = hundredths.map(each => Amount.units(each))
   rows = [row(0, cuts[0]), row(1, cuts[1]), row(2, cuts[2]), [0, 0, 0, 1000]]
-  deck = part(:timber_deck, amounts[0], amounts[1], amounts[2], amounts[3])
+  deck = noted(:timber_deck, amounts[0], amounts[1], amounts[2], amounts[3])
 
   var model = Spread.of(hundredths) / 100, last_index: health.Points = 100
-  for year in run([deck], tables(:timber_deck, rows), 60) {
+  for year in run([deck], tables(:timber_deck, rows), 2000, 2060) {
     shown = year.parts[0].states.rounded()
     expect shown.good + shown.fair + shown.poor + shown.severe == amounts.sum()
 

@@ -564,7 +564,7 @@ test "every index that's printed uses the owner's importance" with scenarios {
   })
 }
 
-test "both kinds of forecast say what was carried over, and don't age it" with scenarios {
+test "both kinds of forecast say what was carried over, and age it" with scenarios {
   with_tool(() => {
     write_file("owner.txt", halving_decks)
     _ = answer("span 1\n12 80 80 0 0 0\n310 8 8 0 0 0")
@@ -572,17 +572,19 @@ test "both kinds of forecast say what was carried over, and don't age it" with s
     later = "bridge --date 2005-01-01 --owner owner.txt"
 
     expect answer("forecast", later).ends_with("""
-        Span 1: 12 concrete-deck falls below the repair trigger of 70.0 in 2003
+        Span 1: 12 concrete-deck falls below the repair trigger of 70.0 in 2001
 
         Notes carried over from before 2001-06-01: 1 of 3
 
         """)
     expect answer("span 1\nyears 1\nforecast 12", later).ends_with("""
-        Span 1: 12 concrete-deck, from the session of 2001-06-01
-        Year  Unit  Total   Good   Fair  Poor  Severe  Health
-        2001  m2    80.00  80.00   0.00  0.00    0.00   100.0
-        2002  m2    80.00  40.00  40.00  0.00    0.00    83.3
-        Span 1: 12 concrete-deck doesn't fall below the repair trigger of 70.0 by 2002
+        Span 1: 12 concrete-deck, from the session of 1999-05-04
+        Year  Unit  Total   Good   Fair   Poor  Severe  Health
+        1999  m2    80.00  80.00   0.00   0.00    0.00   100.0
+        2000  m2    80.00  40.00  40.00   0.00    0.00    83.3
+        2001  m2    80.00  20.00  40.00  20.00    0.00    66.7
+        2002  m2    80.00  10.00  30.00  30.00   10.00    50.0
+        Span 1: 12 concrete-deck falls below the repair trigger of 70.0 in 2001
         This note was carried over from 1999-05-04
 
         """)

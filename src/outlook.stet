@@ -38,13 +38,21 @@ fn index_table(years: [Year], start: Date, policy: Policy, horizon: Horizon) -> 
   unicode.format_table(rows, [:left, :right])
 }
 
-// `part` is the deck's position in each year.
-fn repair_line(deck: Note, years: [Year], part: Size, start: Date, trigger: Health) -> Text {
+// Forecasts one note from its own year, up to the last year of the bridge's forecast.
+fn own_years(note: Note, start: Date, policy: Policy, horizon: Horizon) -> List<Year> {
+  forecast.run([note], policy.tables, note.entered.year, start.year + horizon)
+}
+
+// `years` are the deck's `own_years`.
+fn repair_line(deck: Note, years: [Year], start: Date, trigger: Health) -> Text {
   limit = "the repair trigger of {trigger}"
-  verdict = match forecast.years_until_repair(years, part, trigger) {
+  verdict = match forecast.years_until_repair(years, 0, trigger) {
     some(0) => "is already below {limit}"
-    some(ahead) => "falls below {limit} in {start.year + ahead}"
-    none => "doesn't fall below {limit} by {start.year + years.size - 1}"
+    some(ahead) => {
+      year = deck.entered.year + ahead
+      "{if year < start.year { "fell" } else { "falls" }} below {limit} in {year}"
+    }
+    none => "doesn't fall below {limit} by {deck.entered.year + years.size - 1}"
   }
 
   "Span {deck.span}: {deck.entry.element.label()} {verdict}\n"
@@ -54,12 +62,12 @@ pub fn of_bridge(notes: Notes, start: Date, policy: Policy, horizon: Horizon) ->
   if notes.all.is_empty() { return reports.no_notes }
 
   ordered = notes.spans().flat_map(span => notes.of_span(span))
-  years = forecast.run(ordered.map(note => note.part()), policy.tables, horizon)
+  years = forecast.run(ordered, policy.tables, start.year, start.year + horizon)
 
   var repairs = ""
-  for part, note in ordered {
+  for note in ordered {
     if note.entry.element.group == :deck {
-      repairs += repair_line(note, years, part, start, policy.trigger)
+      repairs += repair_line(note, own_years(note, start, policy, horizon), start, policy.trigger)
     }
   }
 
@@ -74,17 +82,17 @@ pub fn of_bridge(notes: Notes, start: Date, policy: Policy, horizon: Horizon) ->
 
 pub fn of_note(note: Note, start: Date, policy: Policy, horizon: Horizon) -> Text {
   element = note.entry.element
-  years = forecast.run([note.part()], policy.tables, horizon)
+  years = own_years(note, start, policy, horizon)
 
   var rows = List<List<Text>>()
   for ahead, year in years {
-    names: List<Text> = ["{start.year + ahead}", element.unit().symbol]
+    names: List<Text> = ["{note.entered.year + ahead}", element.unit().symbol]
     rows.push(names + reports.state_cells(year.parts[0].states))
   }
 
-  var text = "Span {note.span}: {element.label()}, from the session of {start}\n"
+  var text = "Span {note.span}: {element.label()}, from the session of {note.entered}\n"
   text += reports.state_table(["Year", "Unit"], rows)
-  if element.group == :deck { text += repair_line(note, years, 0, start, policy.trigger) }
+  if element.group == :deck { text += repair_line(note, years, start, policy.trigger) }
   if note.entered != start { text += "This note was carried over from {note.entered}\n" }
   text
 }

@@ -15,8 +15,10 @@ table Kind | code: Int | is_deck: Bool {
 
 type Span = Int where 1 <= it <= 3
 type Years = Int where 1 <= it <= 25
+type Age = Int where 0 <= it <= 15
 
-data Typed { span: Span, kind: Kind, hundredths: [u16; 4] }
+// `age` is how many calendar years before the latest session's the note was entered.
+data Typed { span: Span, kind: Kind, hundredths: [u16; 4], age: Age, is_december: Bool }
 type Typing = List<Typed> where 1 <= it.size <= 8
 
 // Each of the first three rows of a table is 1000 cut in three places.
@@ -51,13 +53,19 @@ fn Owner.policy(self) -> Policy {
 
 fn inspected() -> Date { Date.parse("2000-06-01") else panic("that's a date") }
 
+fn Typed.entered(self) -> Date {
+  if @age == 0 and @is_december { return inspected() }
+  Date.parse("{2000 - @age}-{if @is_december { "12-31" } else { "01-01" }}")
+    else panic("that's a date")
+}
+
 fn notes_of(typing: [Typed]) -> Notes {
   var recorded = Notes.new()
   for typed in typing {
     amounts = typed.amounts().map(each => Amount.units(each))
     line = "{typed.kind.code} {amounts.sum()} " + amounts.map(each => each.text()).join(" ")
     :enter(entry) = commands.parse(line) else panic("that's an entry")
-    recorded.record(Note { span: "{typed.span}", entered: inspected(), entry })
+    recorded.record(Note { span: "{typed.span}", entered: typed.entered(), entry })
   }
 
   recorded
@@ -70,15 +78,13 @@ fn standing(typing: [Typed]) -> List<Typed> {
   last.values().sorted_by(typed => (typed.span, typed.kind.code))
 }
 
-// Returns the states of these notes together, which are all of one kind, some years on.
-fn Owner.spread(self, alike: [Typed], ahead: Int) -> [F64; 4] {
-  terms = @terms[Int(alike[0].kind)]
+// Returns a note's states once it has worn for this many years.
+fn Owner.worn(self, typed: Typed, years: Int) -> [F64; 4] {
+  terms = @terms[Int(typed.kind)]
   var now = [0.0; 4]
-  for typed in alike {
-    for state, amount in typed.amounts() { now[state] += F64(amount) / 100.0 }
-  }
+  for state, amount in typed.amounts() { now[state] = F64(amount) / 100.0 }
 
-  for _ in 0..ahead {
+  for _ in 0..years {
     var next = [0.0; 4]
     for from in 0..4 {
       for to, share in terms.row(from) { next[to] += now[from] * F64(share) / 1000.0 }
@@ -90,6 +96,18 @@ fn Owner.spread(self, alike: [Typed], ahead: Int) -> [F64; 4] {
   now
 }
 
+// Returns the states of these notes together, which are all of one kind, in the year that's `ahead`
+// of the latest session's. With none, they're as inspected.
+fn Owner.spread(self, alike: [Typed], ahead: Int?) -> [F64; 4] {
+  var sum = [0.0; 4]
+  for typed in alike {
+    years = if ahead is some(on) { typed.age + on } else { 0 }
+    for state, quantity in @worn(typed, years) { sum[state] += quantity }
+  }
+
+  sum
+}
+
 fn health_of(spread: [F64; 4]) -> F64 {
   100.0 * (spread[0] + spread[1] * 2.0 / 3.0 + spread[2] / 3.0) / spread.sum()
 }
@@ -99,7 +117,7 @@ fn by_kind(all: [Typed]) -> List<List<Typed>> {
 }
 
 // Checks a printed index, and returns it.
-fn Owner.expect_index(self, line: Str, all: [Typed], ahead: Int) -> Points {
+fn Owner.expect_index(self, line: Str, all: [Typed], ahead: Int?) -> Points {
   var sum = 0.0, weight = 0.0
   for alike in by_kind(all) {
     importance = F64(@terms[Int(alike[0].kind)].importance)
@@ -113,7 +131,7 @@ fn Owner.expect_index(self, line: Str, all: [Typed], ahead: Int) -> Points {
 }
 
 // Checks a row that ends with a total, the four states and a health, and returns that health.
-fn Owner.expect_row(self, row: Str, alike: [Typed], ahead: Int) -> Points {
+fn Owner.expect_row(self, row: Str, alike: [Typed], ahead: Int?) -> Points {
   words = row.words().list()
   cells = words.last_items(6).map(word => Amount.read(word) else panic("that's a number"))
   expect cells[0].units == alike.sum(typed => typed.amounts().sum())
@@ -144,16 +162,17 @@ test "a rollup prints the model's totals and index, for each span and the bridge
 
   sections =
     reports.rollup(notes_of(typing), inspected(), given.policy().weights).split_text("\n\n").list()
-  expect sections.size == expected.size
+  is_all_new = all.all(typed => typed.entered() == inspected())
+  expect sections.size == expected.size + if is_all_new { 0 } else { 1 }
   for at, (title, covered) in expected {
     lines = sections[at].lines()
     expect lines[0].starts_with("{title}: ")
-    _ = given.expect_index(lines[0], covered, 0)
+    _ = given.expect_index(lines[0], covered, none)
 
     expect lines.size == 2 + by_kind(covered).size
     for row, alike in by_kind(covered) {
       expect lines[2 + row].starts_with("{alike[0].kind.code} ")
-      _ = given.expect_row(lines[2 + row], alike, 0)
+      _ = given.expect_row(lines[2 + row], alike, none)
     }
   }
 }
@@ -205,25 +224,33 @@ test "both forecasts name the first year in which a deck's printed health is bel
     note = recorded.find("{typed.span}", element) else panic("it was typed")
     report = of_note(note, inspected(), policy, years)
     lines = report.lines()
+    expect lines[0].ends_with(", from the session of {typed.entered()}")
 
     var healths = List<Points>()
-    for ahead in 0..=years {
-      expect lines[2 + ahead].starts_with("{2000 + ahead} ")
-      healths.push(given.expect_row(lines[2 + ahead], [typed], ahead))
+    for ahead in -typed.age..=years {
+      row = lines[2 + healths.size]
+      expect row.starts_with("{2000 + ahead} ")
+      healths.push(given.expect_row(row, [typed], ahead))
     }
 
     expect healths.reversed().is_sorted()
-    expect lines.size == years + if typed.kind.is_deck { 4 } else { 3 }
+    var below = lines[2 + healths.size..].map(line => Text(line))
+    if typed.entered() != inspected() {
+      expect below.pop() == "This note was carried over from {typed.entered()}"
+    }
+
+    expect below.size == if typed.kind.is_deck { 1 } else { 0 }
     if not typed.kind.is_deck { continue }
 
     verdict = match healths.find_where(each => each.units < given.trigger_tenths) {
       some(0) => "is already below {limit}"
-      some(ahead) => "falls below {limit} in {2000 + ahead}"
+      some(row) if row < typed.age => "fell below {limit} in {2000 - typed.age + row}"
+      some(row) => "falls below {limit} in {2000 - typed.age + row}"
       none => "doesn't fall below {limit} by {2000 + years}"
     }
 
     repairs.push("Span {typed.span}: {element.label()} {verdict}")
-    expect lines.last() == repairs.last()
+    expect below.last() == repairs.last()
   }
 
   whole = of_bridge(recorded, inspected(), policy, years)

@@ -89,7 +89,7 @@ fn Session.history(self) -> Text {
   dates.map(date => reports.session_summary(@archive.load(date), date, @policy.weights)).join("")
 }
 
-// Starts from the date of the last session, since that's when the notes were true.
+// Looks ahead from the last session and not from today, so only a change to the notes moves it.
 fn Session.forecast(self, only: Element?) -> Text {
   date = @archive.latest(@date) else return reports.no_notes
   saved = @archive.load(date)
