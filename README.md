@@ -79,7 +79,7 @@ program.
   0.01, and health to the nearest tenth. The repair year agrees with the health that's printed.
 - As other notes come and go over the years, a deck's printed quantities and repair year stay the same.
 - The default importance, trigger and horizon, that every report uses the owner's settings, and that
-  reports say when notes were carried over.
+  reports say when notes were carried over or aged.
 - Each element's code, name, group and unit stay as they are. Nobody has checked them against the manual.
 - Notes survive from session to session, a crash, a power loss, a failing disk and two runs at once.
 - Piped or pasted, the entries after a garbled `span` line don't land on the span before.

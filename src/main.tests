@@ -575,6 +575,7 @@ test "both kinds of forecast say what was carried over, and age it" with scenari
         Span 1: 12 concrete-deck falls below the repair trigger of 70.0 in 2001
 
         Notes carried over from before 2001-06-01: 1 of 3
+        Notes aged from an earlier year: 1 of 3
 
         """)
     expect answer("span 1\nyears 1\nforecast 12", later).ends_with("""
@@ -596,6 +597,144 @@ test "both kinds of forecast say what was carried over, and age it" with scenari
   })
 }
 
+// A tenth of each state moves on each year.
+const tenth_a_year = """
+    trigger 92
+    table 12 330
+    900 100 0 0
+    0 900 100 0
+    0 0 900 100
+    0 0 0 1000
+    """
+
+// Runs these lines on this date, none of which may be refused, and returns all that's printed.
+fn printed_on(date: Str, input: Str) -> Text {
+  write_file("owner.txt", tenth_a_year)
+  outcome = run_command("bridge --date {date} --owner owner.txt", input: input)
+  expect outcome.stderr == ""
+  expect outcome.exit_code == 0
+  outcome.stdout
+}
+
+test "an old note is worn up to the latest session, and its own forecast starts in its own year"
+    with scenarios {
+  with_tool(() => {
+    expect printed_on("2020-06-01", "span 1\n12 10000 10000 0 0 0\nyears 3\nforecast\n") == """
+        Session of 2020-06-01, the first for this bridge.
+        Span 1 has no notes yet.
+        Span 1: 12 concrete-deck, 10000 m2: good 10000, fair 0, poor 0, severe 0
+        Forecasts now look 3 years ahead.
+        Whole bridge, from the session of 2020-06-01
+        Element               Year     Total      Good     Fair    Poor  Severe  Health
+        12 concrete-deck, m2  2020  10000.00  10000.00     0.00    0.00    0.00   100.0
+                              2023  10000.00   7290.00  2430.00  270.00   10.00    90.0
+
+        Year  Health index
+        2020         100.0
+        2023          90.0
+
+        Span 1: 12 concrete-deck falls below the repair trigger of 92.0 in 2023
+
+        """
+
+    input = "span 1\n330 100 100 0 0 0\nyears 2\nforecast\nforecast 12\nhistory\n"
+    expect printed_on("2024-03-01", input) == """
+        Session of 2024-03-01, starting from 1 note of 2020-06-01.
+        Span 1
+          12 concrete-deck, 10000 m2: good 10000, fair 0, poor 0, severe 0 (from 2020-06-01)
+        Span 1: 330 metal-railing, 100 m: good 100, fair 0, poor 0, severe 0
+        Forecasts now look 2 years ahead.
+        Whole bridge, from the session of 2024-03-01
+        Element               Year     Total     Good     Fair    Poor  Severe  Health
+        12 concrete-deck, m2  2024  10000.00  6561.00  2916.00  486.00   37.00    86.7
+                              2026  10000.00  5314.41  3542.94  984.15  158.50    80.0
+        330 metal-railing, m  2024    100.00   100.00     0.00    0.00    0.00   100.0
+                              2026    100.00    81.00    18.00    1.00    0.00    93.3
+
+        Year  Health index
+        2024          88.2
+        2026          81.5
+
+        Span 1: 12 concrete-deck fell below the repair trigger of 92.0 in 2023
+
+        Notes carried over from before 2024-03-01: 1 of 2
+        Notes aged from an earlier year: 1 of 2
+        Span 1: 12 concrete-deck, from the session of 2020-06-01
+        Year  Unit     Total      Good     Fair    Poor  Severe  Health
+        2020  m2    10000.00  10000.00     0.00    0.00    0.00   100.0
+        2021  m2    10000.00   9000.00  1000.00    0.00    0.00    96.7
+        2022  m2    10000.00   8100.00  1800.00  100.00    0.00    93.3
+        2023  m2    10000.00   7290.00  2430.00  270.00   10.00    90.0
+        2024  m2    10000.00   6561.00  2916.00  486.00   37.00    86.7
+        2025  m2    10000.00   5904.90  3280.50  729.00   85.60    83.3
+        2026  m2    10000.00   5314.41  3542.94  984.15  158.50    80.0
+        Span 1: 12 concrete-deck fell below the repair trigger of 92.0 in 2023
+        This note was carried over from 2020-06-01
+        2020-06-01  health index 100.0, 1 note, 1 entered that day
+        2024-03-01  health index 100.0, 2 notes, 1 entered that day
+
+        """
+  })
+}
+
+test "December 31 to January 1 is a year, and only a deck as entered is already below"
+    with scenarios {
+  with_tool(() => {
+    write_session("2024-01-01", [
+      SavedDeck { span: "1", entered: "2023-12-31", good: 800, fair: 200 },
+      SavedDeck { span: "2", entered: "2022-05-01", good: 0, fair: 1000 },
+      SavedDeck { span: "3", entered: "2024-01-01", good: 1000 },
+    ])
+    expect printed_on("2026-08-01", "years 1\nforecast\n") == """
+        Session of 2026-08-01, starting from 3 notes of 2024-01-01.
+        Forecasts now look 1 year ahead.
+        Whole bridge, from the session of 2024-01-01
+        Element               Year    Total     Good     Fair    Poor  Severe  Health
+        12 concrete-deck, m2  2024  3000.00  1720.00  1070.00  200.00   10.00    83.3
+                              2025  3000.00  1548.00  1135.00  287.00   30.00    80.0
+
+        Year  Health index
+        2024          83.3
+        2025          80.0
+
+        Span 1: 12 concrete-deck falls below the repair trigger of 92.0 in 2024
+        Span 2: 12 concrete-deck is already below the repair trigger of 92.0
+        Span 3: 12 concrete-deck doesn't fall below the repair trigger of 92.0 by 2025
+
+        Notes carried over from before 2024-01-01: 2 of 3
+        Notes aged from an earlier year: 2 of 3
+
+        """
+  })
+}
+
+test "January 1 to December 31 doesn't age a note" with scenarios {
+  with_tool(() => {
+    write_session("2024-12-31", [
+      SavedDeck { span: "1", entered: "2024-01-01", good: 800, fair: 200 },
+      SavedDeck { span: "2", entered: "2024-12-31", good: 1000 },
+    ])
+    expect printed_on("2024-12-31", "years 1\nforecast\n") == """
+        Session of 2024-12-31, starting from 2 notes of 2024-12-31.
+        Forecasts now look 1 year ahead.
+        Whole bridge, from the session of 2024-12-31
+        Element               Year    Total     Good    Fair   Poor  Severe  Health
+        12 concrete-deck, m2  2024  2000.00  1800.00  200.00   0.00    0.00    96.7
+                              2025  2000.00  1620.00  360.00  20.00    0.00    93.3
+
+        Year  Health index
+        2024          96.7
+        2025          93.3
+
+        Span 1: 12 concrete-deck falls below the repair trigger of 92.0 in 2025
+        Span 2: 12 concrete-deck doesn't fall below the repair trigger of 92.0 by 2025
+
+        Notes carried over from before 2024-12-31: 1 of 2
+
+        """
+  })
+}
+
 const sample_notes: Str = embed "../example/notes.txt"
 const sample_owner: Str = embed "../example/owner.txt"
 
@@ -611,6 +750,7 @@ test "entering a railing ten years on doesn't put off a deck's repair" with scen
     _ = answer("span 1\n330 60 50 10 0 0", later)
     expect answer(input, later)
       .contains("Span 2: 12 concrete-deck fell below the repair trigger of 70.0 in 2024\n")
+    expect answer("forecast", later).ends_with("\nNotes aged from an earlier year: 8 of 9\n")
   })
 }
 

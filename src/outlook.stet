@@ -58,6 +58,15 @@ fn repair_line(deck: Note, years: [Year], start: Date, trigger: Health) -> Text 
   "Span {deck.span}: {deck.entry.element.label()} {verdict}\n"
 }
 
+fn aged_line(notes: Notes, start: Date) -> Text {
+  count = notes.all.count(note => note.entered.year < start.year)
+  if count == 0 {
+    ""
+  } else {
+    "Notes aged from an earlier year: {count} of {notes.all.size}\n"
+  }
+}
+
 pub fn of_bridge(notes: Notes, start: Date, policy: Policy, horizon: Horizon) -> Text {
   if notes.all.is_empty() { return reports.no_notes }
 
@@ -77,7 +86,7 @@ pub fn of_bridge(notes: Notes, start: Date, policy: Policy, horizon: Horizon) ->
   ]
   if not repairs.is_empty() { sections.push(repairs) }
   if reports.carried_over(notes, start) is some(line) { sections.push(line) }
-  sections.join("\n")
+  sections.join("\n") + aged_line(notes, start)
 }
 
 pub fn of_note(note: Note, start: Date, policy: Policy, horizon: Horizon) -> Text {

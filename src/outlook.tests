@@ -207,6 +207,14 @@ test "a bridge's forecast prints the model's years, with exact totals and no ris
     expect 0 <= index <= earlier
     earlier = index
   }
+
+  aged = all.count(typed => typed.age > 0)
+  ending = sections[sections.size - 1]
+  if aged == 0 {
+    expect not ending.contains("aged")
+  } else {
+    expect ending.ends_with("\nNotes aged from an earlier year: {aged} of {all.size}\n")
+  }
 }
 
 test "both forecasts name the first year in which a deck's printed health is below the trigger" (
