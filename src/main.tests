@@ -108,6 +108,30 @@ test "a span isn't counted twice for a leading zero or a character that can't be
   })
 }
 
+test "a comment on a span line is refused, so the span isn't counted twice" with scenarios {
+  with_tool(() => {
+    input =
+      "span 2\n12 10 10 0 0 0\nspan 2 # north\n12 10 0 10 0 0\nspan #2\n12 10 0 10 0 0\nhistory\n"
+    expect run_command("bridge --date 2024-06-01", input: input) == CommandResult {
+      exit_code: 1,
+      stdout: """
+        Session of 2024-06-01, the first for this bridge.
+        Span 2 has no notes yet.
+        Span 2: 12 concrete-deck, 10 m2: good 10, fair 0, poor 0, severe 0
+        2024-06-01  health index 100.0, 1 note, 1 entered that day
+
+        """,
+      stderr: """
+        rollup: line 3: a new span's name can't have a #; put a comment on a line of its own
+        rollup: line 4: choose a span first, as in: span 1
+        rollup: line 5: a new span's name can't have a #; put a comment on a line of its own
+        rollup: line 6: choose a span first, as in: span 1
+
+        """,
+    }
+  })
+}
+
 test "a refused entry leaves the notes as they were" with scenarios {
   with_tool(() => {
     outcome =
@@ -373,6 +397,24 @@ test "a session is damaged if a note in it is dated after it" with scenarios {
       }
 
     expect read_file("bridge/2024-01-01.json") == damaged
+  })
+}
+
+test "a span that was saved with a # in its name can be chosen and changed" with scenarios {
+  with_tool(() => {
+    write_session("2024-01-01", [SavedDeck { span: "Pier # 3", entered: "2024-01-01", good: 10 }])
+    expect printed_on("2024-06-01", "span pier # 3\n12 10 7 3 0 0\n") == """
+        Session of 2024-06-01, starting from 1 note of 2024-01-01.
+        Span Pier # 3
+          12 concrete-deck, 10 m2: good 10, fair 0, poor 0, severe 0 (from 2024-01-01)
+        Span Pier # 3: 12 concrete-deck, 10 m2: good 7, fair 3, poor 0, severe 0
+          was 10 m2: good 10, fair 0, poor 0, severe 0
+
+        """
+
+    // Its only note can be swapped for another, too.
+    expect printed_on("2024-06-01", "span pier # 03\nremove 12\n13 10 7 3 0 0\nspan")
+      .ends_with("severe 0\nSpan Pier # 3\n")
   })
 }
 
@@ -862,6 +904,20 @@ test "at a terminal, a paste stops if its menu of spans is closed with no choice
     expect read_file("bridge/2001-06-01.json") is none
 
     press(app, "330 9 9 0 0 0\r", "Span 1: 330 metal-railing")
+  })
+}
+
+test "at a terminal, a paste stops at a span line with a comment, and the menu has a saved #"
+    with scenarios {
+  with_tool(() => {
+    write_session("1999-05-04", [SavedDeck { span: "Pier # 3", entered: "1999-05-04", good: 10 }])
+    app = start_command(first_day, has_terminal: true)
+    press(app, "span\r", "Which span?\n> Pier # 3")
+    press(app, "\r", "span Pier # 3>")
+
+    pasted = "span 2\n12 9 9 0 0 0\nspan 2 # north\n12 9 0 9 0 0\nspan 4\n12 1 1 0 0 0"
+    press(app, "\u{1b}[200~{pasted}\u{1b}[201~\r", "put a comment on a line of its own\n>")
+    expect answer("history") == "1999-05-04  health index 100.0, 2 notes, 2 entered that day\n"
   })
 }
 
