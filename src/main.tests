@@ -1021,6 +1021,34 @@ test "however a span line is garbled, the span before keeps its notes" (
   })
 }
 
+test "wherever a # is in a name, its entries go to a span that was saved so, or nowhere" (
+  words: Words,
+  position: u8,
+  is_spaced: Bool,
+  is_saved: Bool,
+  is_pasted: Bool,
+) with scenarios {
+  with_tool(() => {
+    plain = words.map(word => word.text).join(" ")
+    at = Int(position) % (plain.size + 1)
+    name =
+      "{plain[..at]}{if is_spaced { " # " } else { "#" }}{plain[at..]}".words().list().join(" ")
+
+    var decks: List<SavedDeck> = [SavedDeck { span: plain, entered: "1999-05-04", good: 9 }]
+    if is_saved {
+      decks.push(SavedDeck { span: name, entered: "1999-05-04", good: 9 })
+    }
+
+    write_session("1999-05-04", decks)
+    before = answer("span\nspan {plain}")
+
+    text = "span {plain}\nspan {name}\n12 5 0 0 0 5"
+    if is_pasted { paste_and_leave(text) } else { _ = run_command(first_day, input: text) }
+    expect answer("span\nspan {plain}") == before
+    if is_saved { expect answer("span {name}").ends_with("poor 0, severe 5\n") }
+  })
+}
+
 type SpanName = north | south
 type Step = enter(SpanName, is_deck: Bool, fair: u8) | remove(SpanName, is_deck: Bool) | next_year
 type Steps = List<Step> where it.size <= 12
