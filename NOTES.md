@@ -1,8 +1,7 @@
 # Notes
 
 ## Open questions
-- **May a comment follow a span's name?** It can't, so `span 2 # note` is another span than `span 2`, and
-  both are totaled. If `#` began a comment there, `Pier # 3` and `Pier # 4` would overwrite each other.
+None.
 
 ## Rules that must always hold
 1. An entry is accepted only if its four state quantities are non-negative and sum exactly to its total.
@@ -32,7 +31,9 @@
 - A saved session is refused as damaged, and never replaced, if an entry in it wouldn't be accepted, an
   element of a span has two notes, a note is dated after the session, or a span's name couldn't be typed
   or is also there in another case.
-- A line that begins with `#` is a comment.
+- A line that begins with `#` is a comment. A new span's name is refused if it has a `#` anywhere, and then
+  no span is chosen. A span that's saved under such a name can be chosen and changed. If its last note is
+  removed, it takes entries for as long as it stays chosen.
 - In piped input, a line that can't be read leaves no span chosen, in case it was meant to change the span.
   An element with five quantities that fail the entry's check does keep the span.
 - At a terminal, a paste stops at the first line that can't be done, or whose menu is closed with no choice.

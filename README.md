@@ -22,11 +22,12 @@ severe quantities. `help` lists the other commands.
             the states sum to 7, which is 1 short of the total 8
 
 A line turns red as soon as it can't add up, and stays in the editor until it does. Tab finds an element
-from a few letters, Up recalls the span's saved notes, and `span` alone opens a menu of spans.
+from a few letters, Up recalls the span's saved notes, and `span` alone opens a menu of spans. A comment
+begins with `#` and goes on a line of its own, so `span 2 # north` is refused.
 
-Piped input goes on after a refused line, and then exits with 1. After a line that can't be read at all,
-entries are refused until the next `span`. Exit code 2 means that the program couldn't go on, as when a
-file is damaged or can't be saved.
+Piped input goes on after a refused line, and then exits with 1. After a refused `span`, or a line that
+can't be read at all, entries are refused until the next `span`. Exit code 2 means that the program
+couldn't go on, as when a file is damaged or can't be saved.
 
 ## The owner's file
 [example/owner.txt](example/owner.txt) is a sample. A `#` starts a comment.
@@ -82,7 +83,8 @@ program.
   reports say when notes were carried over or aged.
 - Each element's code, name, group and unit stay as they are. Nobody has checked them against the manual.
 - Notes survive from session to session, a crash, a power loss, a failing disk and two runs at once.
-- Piped or pasted, the entries after a garbled `span` line don't land on the span before.
+- Piped or pasted, the entries after a garbled `span` line don't land on the span before. A name with a `#`
+  reaches a span that's saved so, and adds none.
 - Element search, the line editor and the menu.
 - A 200-span viaduct with the largest quantities is forecast for 1000 years.
 

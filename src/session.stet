@@ -19,12 +19,13 @@ pub type Session {
   pub readonly span: Text? = none,
 }
 
-pub type Refusal = no_span | no_session(Date)
+pub type Refusal = no_span | comment_in_name | no_session(Date)
 
 pub Refusal is Shown {
   fn text(self) -> Text {
     match self {
       :no_span => "choose a span first, as in: span 1"
+      :comment_in_name => "a new span's name can't have a #; put a comment on a line of its own"
       :no_session(date) => "there's no session of {date}; type history to list them"
     }
   }
@@ -50,6 +51,11 @@ fn Session.choose_span(edit self, name: Str) -> Text {
   @leave_span()
   notes = @notes()
   span = notes.spelling(name)
+
+  // A comment would make another span of the same one. Saved spans such as "Pier # 3" have to stay
+  // within reach, so this can't be part of `is_span_name`.
+  if span.has('#') and not notes.spans().has(span) { fail Refusal.comment_in_name }
+
   @span = span
   reports.span_notes(notes, span, @date)
 }
