@@ -494,6 +494,37 @@ test "the owner's importance weights the index" with scenarios {
   })
 }
 
+test "a carriage return alone ends a line, in the input and in the owner's file" with scenarios {
+  with_tool(() => {
+    write_file("owner.txt", "# ours\rimportance 330 8\r")
+    input = "# notes\rspan 1\r\n12 10 10 0 0 0\r330 10 0 0 0 10\n107 5 4 0 0 0\rhistory\r"
+    expect run_command("bridge --date 2024-06-01 --owner owner.txt", input: input)
+      == CommandResult {
+        exit_code: 1,
+        stdout: """
+          Session of 2024-06-01, the first for this bridge.
+          Span 1 has no notes yet.
+          Span 1: 12 concrete-deck, 10 m2: good 10, fair 0, poor 0, severe 0
+          Span 1: 330 metal-railing, 10 m: good 0, fair 0, poor 0, severe 10
+          2024-06-01  health index 50.0, 2 notes, 2 entered that day
+
+          """,
+        stderr: "rollup: line 5: the states sum to 4, which is 1 short of the total 5\n",
+      }
+  })
+}
+
+test "a line is answered at its carriage return, and a line feed that comes later adds no line"
+    with scenarios {
+  with_tool(() => {
+    app = start_command(first_day)
+    send(app, "span 1\r", "Span 1 has no notes yet.\n")
+    send(app, "\nspan", "Span 1 has no notes yet.\n")
+    send(app, " 2\rremove 12\rspan 3\r", "Span 3 has no notes yet.\n")
+    expect app.stderr() == "rollup: line 3: span 2 has no note on 12 concrete-deck\n"
+  })
+}
+
 test "a bad or missing owner's file stops the program before any entry" with scenarios {
   with_tool(() => {
     expect run_command(with_owner, input: two_spans)
@@ -918,6 +949,14 @@ test "at a terminal, a paste stops at a span line with a comment, and the menu h
     pasted = "span 2\n12 9 9 0 0 0\nspan 2 # north\n12 9 0 9 0 0\nspan 4\n12 1 1 0 0 0"
     press(app, "\u{1b}[200~{pasted}\u{1b}[201~\r", "put a comment on a line of its own\n>")
     expect answer("history") == "1999-05-04  health index 100.0, 2 notes, 2 entered that day\n"
+  })
+}
+
+test "at a terminal, a pasted line may end in any way" with scenarios {
+  with_tool(() => {
+    app = start_command(first_day, has_terminal: true)
+    pasted = "# notes\nspan 1\n12 9 9 0 0 0".replace("\n", each("\r", "\n", "\r\n"))
+    press(app, "\u{1b}[200~{pasted}\u{1b}[201~\r", "Span 1: 12 concrete-deck, 9 m2")
   })
 }
 
