@@ -1088,6 +1088,46 @@ test "wherever a # is in a name, its entries go to a span that was saved so, or 
   })
 }
 
+table Ending | text: Str {
+  cr         | "\r"
+  lf         | "\n"
+  cr_lf      | "\r\n"
+}
+
+type Endings = List<Ending> where it.size >= 1
+
+// Ends the lines with each of the endings in turn.
+fn with_endings(text: Str, endings: Endings) -> Text {
+  var changed = ""
+  for at, line in text.lines() {
+    changed += line
+
+    // An empty line's LF would be the rest of a CR LF.
+    ending = endings[at % endings.size]
+    changed += if ending == :lf and changed.ends_with("\r") { "\r\n" } else { ending.text }
+  }
+
+  changed
+}
+
+test "however lines end, the answers and the line numbers are the same" (
+  endings: Endings,
+  has_byte_order_mark: Bool,
+  has_bad_owner: Bool,
+) with scenarios {
+  with_tool(() => {
+    input = sample_notes + "\n\n12 9 8 0 0 0\nrollup\nforecast\nremove 13"
+    policy = sample_owner + if has_bad_owner { "\n\ntrigger 50" } else { "" }
+    write_file("owner.txt", policy)
+    expected = run_command("plain --date 1999-05-04 --owner owner.txt", input: input)
+    expect expected.exit_code == if has_bad_owner { 2 } else { 1 }
+
+    mark = if has_byte_order_mark { "\u{feff}" } else { "" }
+    write_file("owner.txt", mark + with_endings(policy, endings))
+    expect run_command(with_owner, input: mark + with_endings(input, endings)) == expected
+  })
+}
+
 type SpanName = north | south
 type Step = enter(SpanName, is_deck: Bool, fair: u8) | remove(SpanName, is_deck: Bool) | next_year
 type Steps = List<Step> where it.size <= 12
