@@ -34,6 +34,7 @@ None.
 - A line that begins with `#` is a comment. A new span's name is refused if it has a `#` anywhere, and then
   no span is chosen. A span that's saved under such a name can be chosen and changed. If its last note is
   removed, it takes entries for as long as it stays chosen.
+- In piped input and the owner's file, CR, LF and CR LF each end one line, also for line numbers.
 - In piped input, a line that can't be read leaves no span chosen, in case it was meant to change the span.
   An element with five quantities that fail the entry's check does keep the span.
 - At a terminal, a paste stops at the first line that can't be done, or whose menu is closed with no choice.

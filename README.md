@@ -85,6 +85,7 @@ program.
 - Notes survive from session to session, a crash, a power loss, a failing disk and two runs at once.
 - Piped or pasted, the entries after a garbled `span` line don't land on the span before. A name with a `#`
   reaches a span that's saved so, and adds none.
+- Piped input and the owner's file read the same with any mix of CR, LF and CR LF.
 - Element search, the line editor and the menu.
 - A 200-span viaduct with the largest quantities is forecast for 1000 years.
 

@@ -12,6 +12,7 @@ import ./commands
 import ./entries { Slip }
 import ./interactive
 import ./owner { Policy }
+import ./piped
 import ./session { Session }
 
 // Takes a bridge's element notes. Type help at its prompt for the commands.
@@ -41,11 +42,10 @@ fn show(text: Str) {
 
 // Carries on after a refused line, so that one run shows every slip.
 fn read_lines(edit session: Session) -> u8 {
-  var input = io.stdin(), line_number = 0, exit_code: u8 = 0
-  while input.read_line() is some(line) {
-    line_number += 1
-    command = commands.parse(line.utf8_lossy()) catch mistake {
-      exit_code = complain(line_refused, "line {line_number}: {mistake}")
+  var lines = piped.Lines.new(), exit_code: u8 = 0
+  while lines.next() is some(line) {
+    command = commands.parse(line) catch mistake {
+      exit_code = complain(line_refused, "line {lines.number}: {mistake}")
 
       // Only a slip shows that the whole line was an entry. Any other may have been meant to change
       // the span, and the entries after it mustn't overwrite the notes of the span before.
@@ -56,10 +56,10 @@ fn read_lines(edit session: Session) -> u8 {
     if command is :quit { break }
     show(session.run(command)) catch refusal {
       if refusal is io.Error(_) | archive.Damaged(_) {
-        return complain(could_not_go_on, "line {line_number}: {refusal}")
+        return complain(could_not_go_on, "line {lines.number}: {refusal}")
       }
 
-      exit_code = complain(line_refused, "line {line_number}: {refusal}")
+      exit_code = complain(line_refused, "line {lines.number}: {refusal}")
     }
   }
 

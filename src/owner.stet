@@ -19,10 +19,11 @@ data Line { number: Int, words: List<Text> }
 
 fn Line.bad(self, reason: Str) -> BadLine { BadLine { number: @number, reason } }
 
-// Leaves out comments and blank lines.
+// Leaves out comments and blank lines. CR, LF and CR LF each end one line.
 fn lines_of(text: Str) -> List<Line> {
+  with_line_feeds = text.replace("\r\n", "\n").replace("\r", "\n")
   var lines = List<Line>()
-  for index, line in text.trim_prefix("\u{feff}").lines() {
+  for index, line in with_line_feeds.trim_prefix("\u{feff}").lines() {
     words = line.cut('#').0.words().map(word => Text(word))
     if not words.is_empty() { lines.push(Line { number: index + 1, words }) }
   }

@@ -1,0 +1,29 @@
+// Reads standard input a line at a time. CR, LF and CR LF each end one line.
+import io
+
+pub type Lines {
+  input: io.Reader,
+  is_after_cr: Bool = false,
+  pub readonly number: Int = 0,  // of the line that was read last
+}
+
+pub fn Lines.new() -> Lines { Lines { input: io.stdin() } }
+
+// Returns a line as soon as it ends, without waiting to see whether an LF follows its CR.
+pub fn Lines.next(edit self) -> Text? {
+  if @is_after_cr and @input.fill(1) > 0 and @input.buffered()[0] == '\n' { @input.skip(1) }
+  if @input.fill(1) == 0 { return none }
+
+  var line = List<u8>()
+  while @input.fill(1) > 0 {
+    byte = @input.buffered()[0]
+    @input.skip(1)
+    @is_after_cr = byte == '\r'
+    if byte is '\r' | '\n' { break }
+    line.push(byte)
+  }
+
+  @number += 1
+  text = line.utf8_lossy()
+  if @number == 1 { text.trim_prefix("\u{feff}") } else { text }
+}
