@@ -973,6 +973,17 @@ test "at a terminal, a slip turns red, and is refused wherever the cursor is" wi
   })
 }
 
+test "at a terminal, a fraction of a bearing is red by the next space" with scenarios {
+  with_tool(() => {
+    app = start_command(first_day, has_terminal: true)
+    whole = each("310 8", "310 8 6")
+    press(app, whole, "> {whole}")
+    expect not has_red(app)
+    app.type_text(".5 ")
+    expect becomes_true(1s, () => has_red(app))
+  })
+}
+
 test "at a terminal, a span that can't be read doesn't leave the one before chosen" with scenarios {
   with_tool(() => {
     _ = answer(two_spans)

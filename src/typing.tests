@@ -5,6 +5,17 @@ test "an entry is marked as soon as it can't come out right" {
   expect judge("12 100 90 10 0 0") == :adds_up
 }
 
+test "a fraction of a bearing is marked once it's typed" {
+  expect judge(each("310 8 6.5 ", "310 8.5 ", "elast 8 1 0.5 ", "310 8.555 ")) == :has_slip
+  expect judge(each("310 8 ", "310 8.0 ", "310 8 6.", "12 8.5 ", "12 8 6.5 ")) == :undecided
+}
+
+test "a total that's still being typed, or a command of two words, isn't marked" {
+  expect judge(each("12 0", "12 0.", "12 0.0", " 12 0", "310 ")) == :undecided
+  expect judge(each("span 2 ", "years 5 ", "remove 310 ", "forecast 12 ", "find 8.5 ", "# 8.5 "))
+    == :undecided
+}
+
 test "a slip is red, a sound entry green, and an unfinished one plain" {
   expect highlight("12 9 10").map(range => (range.start, range.end, range.style.color))
     == [(0, 7, :red)]
