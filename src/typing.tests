@@ -16,6 +16,28 @@ test "a total that's still being typed, or a command of two words, isn't marked"
     == :undecided
 }
 
+// Small quantities, so that the states often come to just under or over the total.
+type Halves = Int where -1 <= it <= 12
+type States = List<Halves> where it.size <= 4
+
+test "after each space, an entry is marked exactly if nothing more could make it right" (
+  element: elements.Element,
+  total: Halves,
+  states: States,
+) {
+  for typed in 0..=states.size {
+    figures = [total] + states[..typed]
+    line =
+      "{element.code} " + figures.map(halves => "{entries.Amount.units(halves * 50)} ").join("")
+
+    rest = total - states[..typed].sum()
+    can_be_right = total > 0
+      and figures.all(halves => halves >= 0 and (element.group != :bearing or halves % 2 == 0))
+      and if typed == 4 { rest == 0 } else { rest >= 0 }
+    expect (judge(line) == :has_slip) == not can_be_right
+  }
+}
+
 test "a slip is red, a sound entry green, and an unfinished one plain" {
   expect highlight("12 9 10").map(range => (range.start, range.end, range.style.color))
     == [(0, 7, :red)]
