@@ -37,6 +37,7 @@ None.
 - In piped input and the owner's file, CR, LF and CR LF each end one line, also for line numbers.
 - In piped input, a line that can't be read leaves no span chosen, in case it was meant to change the span.
   An element with five quantities that fail the entry's check does keep the span.
+- At the prompt, a total or a state that can never be accepted is red by the space after it.
 - At a terminal, a paste stops at the first line that can't be done, or whose menu is closed with no choice.
 - A session is a day on which the notes changed, in local time. Only the latest can be changed, an earlier
   `--date` shows the notes as they stood then, and a future date is refused. A run that goes on past

@@ -86,7 +86,8 @@ program.
 - Piped or pasted, the entries after a garbled `span` line don't land on the span before. A name with a `#`
   reaches a span that's saved so, and adds none.
 - Piped input and the owner's file read the same with any mix of CR, LF and CR LF.
-- Element search, the line editor and the menu.
+- Element search, the line editor and the menu. After each space, an entry is red exactly if its
+  quantities can no longer come out right.
 - A 200-span viaduct with the largest quantities is forecast for 1000 years.
 
 ## What's checked as it runs

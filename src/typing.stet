@@ -1,7 +1,7 @@
 // What the line editor shows and offers while a line is being typed.
 import extra/term_ui as ui
 import extra/tui
-import ./commands
+import ./commands { Mistake }
 import ./elements
 import ./entries { Entry, Slip, short }
 
@@ -28,11 +28,23 @@ type Verdict = undecided | adds_up | has_slip
 // Judges an entry that may be only partly typed, by taking its missing states as 0.
 fn judge(line: Str) -> Verdict {
   missing = 6 - line.words().count()
-  if missing > 3 or line.contains("\n") { return :undecided }
+
+  // A total is judged only once it's ended, since 0 may be the start of 0.5.
+  has_total = missing < 4 or missing == 4 and line.ends_with(" ")
+  if not has_total or line.contains("\n") { return :undecided }
 
   command = commands.parse(line + " 0".repeat(max(missing, 0))) catch refusal {
-    if refusal is Slip(:wrong_sum(sum, total)) and sum < total and missing > 0 { return :undecided }
-    return :has_slip
+    return match refusal {
+      // A short sum can hide another slip, so try it with the rest in the next state.
+      Slip(:wrong_sum(sum, total)) if sum < total and missing > 0 => {
+        finished = "{line} {short(total - sum)}" + " 0".repeat(missing - 1)
+        if judge(finished) == :adds_up { :undecided } else { :has_slip }
+      }
+      Slip(_) | Mistake(:not_a_quantity(_)) => :has_slip
+
+      // Two words may be a whole command, such as years 5.
+      else => if missing == 4 { :undecided } else { :has_slip }
+    }
   }
 
   if command is :enter(_) and missing == 0 { :adds_up } else { :undecided }
