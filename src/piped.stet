@@ -1,6 +1,8 @@
 // Reads standard input a line at a time. CR, LF and CR LF each end one line.
 import io
 
+const line_ends = ascii_set("\r\n")
+
 pub type Lines {
   input: io.Reader,
   is_after_cr: Bool = false,
@@ -16,11 +18,15 @@ pub fn Lines.next(edit self) -> Text? {
 
   var line = List<u8>()
   while @input.fill(1) > 0 {
-    byte = @input.buffered()[0]
-    @input.skip(1)
-    @is_after_cr = byte == '\r'
-    if byte is '\r' | '\n' { break }
-    line.push(byte)
+    end = @input.buffered().find_in(line_ends)
+    size = end else @input.buffered().size
+    line.extend(@input.buffered()[..size])
+    @input.skip(size)
+    if end is not none {
+      @is_after_cr = @input.buffered()[0] == '\r'
+      @input.skip(1)
+      break
+    }
   }
 
   @number += 1
