@@ -88,7 +88,8 @@ program.
 - Piped input and the owner's file read the same with any mix of CR, LF and CR LF.
 - Element search, the line editor and the menu. After each space, an entry is red exactly if its
   quantities can no longer come out right.
-- A 200-span viaduct with the largest quantities is forecast for 1000 years.
+- A 200-span viaduct with the largest quantities is forecast for 1000 years, also from notes that are 2020
+  years old.
 
 ## What's checked as it runs
 A saved session is checked whenever it's read: each entry, one note on each element of a span, that no note

@@ -30,3 +30,12 @@ grep -q '^Whole bridge: health index 100.0$' out
 [ "$(grep -c ' 200000000000.00 ' out)" = 510 ]
 awk '/^[0-9]+ +[0-9.]+$/ { if (rows++ && $2 > last) rose = 1; last = $2 }
   END { exit rose || rows != 201 }' out
+
+# The same notes, from the earliest date that there is, keep their totals as they're aged.
+mkdir ancient
+sed 's/2020-01-01/0000-01-01/' viaduct/2020-01-01.json > ancient/2020-01-01.json
+printf 'years 1000\nforecast\nspan 200\nforecast 12\n' | "$PROGRAM" ancient --owner owner.txt > out
+grep -q '^Notes aged from an earlier year: 1000 of 1000$' out
+[ "$(grep -c 'fell below the repair trigger of 60.0 in 106$' out)" = 201 ]
+[ "$(grep -c ' 200000000000.00 ' out)" = 505 ]
+[ "$(grep -c ' m2  *1000000000.00 ' out)" = 3021 ]
