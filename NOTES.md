@@ -9,14 +9,20 @@ None.
 3. Every forecast year preserves each element's total quantity exactly, as computed and as printed. So
    does aging a note.
 4. The health index lies between 0 and 100, and never rises from one forecast year to the next.
-5. A deck's repair year is the first year, from its note's own, in which its printed health is below the
-   trigger.
+5. A note's repair year is the first year, from its own, in which its printed health is below its trigger,
+   which is its element's own or else the general one.
 6. An accepted note is never lost: the next session starts from it, and past sessions stay as they were.
 7. A span has at most one note on each element.
 8. Each forecast year follows from the one before by that element's own table.
 9. Entering or removing one note never changes another note's forecast quantities for any year, or its
    repair year. It may only change which years are shown.
 10. Every session that the program has saved still opens, with every note within reach.
+11. By the end of any year, a plan has spent no more than its budgets so far, and no note is left waiting
+    that the remaining money would cover.
+12. In a plan, every note keeps its total exactly, and the index rises only in a year with a repair.
+13. With no limit, a note with a cost is first repaired in its repair year, or in the plan's first year if
+    that's later.
+14. A plan saves nothing, and changes no forecast.
 
 ## Other rules
 - The elements are a built-in list of AASHTO deck, girder, joint, bearing and railing codes. Entering one
@@ -45,13 +51,21 @@ None.
 - In the health index, good, fair, poor and severe count as 1, 2/3, 1/3 and 0. Each element type is pooled
   over the spans in question, and the index is the mean of the types' health, weighted by importance.
 - Past sessions are totaled with the importance that's given now.
-- Health is rounded to the nearest tenth. The trigger applies to each span's deck by itself, and a deck
-  that's exactly at the trigger isn't below it.
+- Health is rounded to the nearest tenth. A trigger applies to each note by itself, and a note that's
+  exactly at its trigger isn't below it.
 - A forecast ends 30 years after the latest session's year, unless `years` sets 1 to 1000 for this run. It
   assumes no repairs, and is refused if any element in it has no table.
 - A note wears from the year in which it was entered. Only calendar years count, so December 31 to
   January 1 is one year. `rollup`, `history` and the saved sessions keep the quantities as inspected.
 - `forecast` starts in the latest session's year, and ends by counting any notes from an earlier year.
   `forecast ELEMENT` starts in its note's year, and has the note's date in its heading.
-- A deck "is already below" the trigger if it was as entered. Otherwise it "fell below" in a year before
-  the latest session's, and "falls below" in that year or a later one.
+- Both forecasts give a repair line for each deck, and each element that has its own trigger, in order of
+  span and then code. A note "is already below" its trigger if it was as entered. Otherwise it "fell below"
+  in a year before the latest session's, and "falls below" in that year or a later one.
+- An element has at most one cost and one trigger of its own. A price with a letter in it, such as `1e3`,
+  is refused, as a quantity is.
+- In a plan, a repair that costs 0 is made even with no money.
+- A plan is refused if any element of the bridge has no table, even one that has no cost. Otherwise it's
+  refused if none of them has a cost.
+- A plan's index is shown for its first year, every fifth after it, and its last. Notes that still wait at
+  the end are listed in the order in which they were tried in the last year.
