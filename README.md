@@ -37,6 +37,8 @@ couldn't go on, as when a file is damaged or can't be saved.
 - `importance ELEMENT N` is from 1 to 1000. The defaults are girders 10, decks 8, bearings 4, joints 2
   and railings 1.
 - `trigger HEALTH` is the health below which a deck is due for repair. The default is 60.
+- `trigger ELEMENT HEALTH` gives an element its own trigger, which outranks the general one. Forecasts then
+  give its repair year, as they do a deck's.
 
 ## Limits
 - The index weights element types by importance alone, whatever their size. So 5000 m2 of severe deck and

@@ -843,6 +843,65 @@ test "every kind of deck has a repair year, and nothing else has" with scenarios
   })
 }
 
+const tenth_a_year_for_all = """
+    table 12 107 300 310 330
+    900 100 0 0
+    0 900 100 0
+    0 0 900 100
+    0 0 0 1000
+    """
+
+// Saves these entries as this date's session.
+fn enter_on(date: Str, input: Str) { _ = answer(input, "bridge --date {date}") }
+
+// Runs these lines on this date, with these settings above the tables in the owner's file.
+fn run_with(settings: Str, date: Str, input: Str) -> CommandResult {
+  write_file("owner.txt", "{settings}\n{tenth_a_year_for_all}")
+  run_command("bridge --date {date} --owner owner.txt", input: input)
+}
+
+test "an element with its own trigger has a repair line in both forecasts" with scenarios {
+  with_tool(() => {
+    enter_on("2024-06-01", "span 2\n12 1000 0 1000 0 0")
+    enter_on("2024-06-01", "span 1\n330 100 100 0 0 0\n300 100 100 0 0 0\n12 1000 1000 0 0 0")
+    settings = "trigger 12 65\ntrigger 300 95\ntrigger 99"
+    input = "years 2\nforecast\nspan 1\nforecast 300\n"
+    expect run_with(settings, "2024-06-01", input) == CommandResult {
+      stdout: """
+        Session of 2024-06-01, starting from 4 notes of 2024-06-01.
+        Forecasts now look 2 years ahead.
+        Whole bridge, from the session of 2024-06-01
+        Element                  Year    Total     Good     Fair    Poor  Severe  Health
+        12 concrete-deck, m2     2024  2000.00  1000.00  1000.00    0.00    0.00    83.3
+                                 2026  2000.00   810.00   990.00  190.00   10.00    76.7
+        300 strip-seal-joint, m  2024   100.00   100.00     0.00    0.00    0.00   100.0
+                                 2026   100.00    81.00    18.00    1.00    0.00    93.3
+        330 metal-railing, m     2024   100.00   100.00     0.00    0.00    0.00   100.0
+                                 2026   100.00    81.00    18.00    1.00    0.00    93.3
+
+        Year  Health index
+        2024          87.9
+        2026          81.2
+
+        Span 1: 12 concrete-deck doesn't fall below the repair trigger of 65.0 by 2026
+        Span 1: 300 strip-seal-joint falls below the repair trigger of 95.0 in 2026
+        Span 2: 12 concrete-deck falls below the repair trigger of 65.0 in 2025
+        Span 1
+          12 concrete-deck, 1000 m2: good 1000, fair 0, poor 0, severe 0
+          300 strip-seal-joint, 100 m: good 100, fair 0, poor 0, severe 0
+          330 metal-railing, 100 m: good 100, fair 0, poor 0, severe 0
+        Span 1: 300 strip-seal-joint, from the session of 2024-06-01
+        Year  Unit   Total    Good   Fair  Poor  Severe  Health
+        2024  m     100.00  100.00   0.00  0.00    0.00   100.0
+        2025  m     100.00   90.00  10.00  0.00    0.00    96.7
+        2026  m     100.00   81.00  18.00  1.00    0.00    93.3
+        Span 1: 300 strip-seal-joint falls below the repair trigger of 95.0 in 2026
+
+        """,
+    }
+  })
+}
+
 test "a forecast is refused without a note, a table or a sensible horizon" with scenarios {
   with_tool(() => {
     expect answer("forecast") == "There are no notes yet.\n"

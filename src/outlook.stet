@@ -1,8 +1,9 @@
 // Runs forecasts of the notes, and lays them out.
 import time { Date }
 import unicode
+import ./elements { Element }
 import ./forecast { Horizon, Year }
-import ./health { Health }
+import ./health
 import ./notes { Note, Notes }
 import ./owner { Policy }
 import ./reports
@@ -43,19 +44,24 @@ fn own_years(note: Note, start: Date, policy: Policy, horizon: Horizon) -> List<
   forecast.run([note], policy.tables, note.entered.year, start.year + horizon)
 }
 
-// `years` are the deck's `own_years`.
-fn repair_line(deck: Note, years: [Year], start: Date, trigger: Health) -> Text {
+fn has_repair_line(element: Element, policy: Policy) -> Bool {
+  element.group == :deck or policy.own_triggers.has(element)
+}
+
+// `years` are the note's `own_years`.
+fn repair_line(note: Note, years: [Year], start: Date, policy: Policy) -> Text {
+  trigger = policy.trigger_for(note.entry.element)
   limit = "the repair trigger of {trigger}"
   verdict = match forecast.years_until_repair(years, 0, trigger) {
     some(0) => "is already below {limit}"
     some(ahead) => {
-      year = deck.entered.year + ahead
+      year = note.entered.year + ahead
       "{if year < start.year { "fell" } else { "falls" }} below {limit} in {year}"
     }
-    none => "doesn't fall below {limit} by {deck.entered.year + years.size - 1}"
+    none => "doesn't fall below {limit} by {note.entered.year + years.size - 1}"
   }
 
-  "Span {deck.span}: {deck.entry.element.label()} {verdict}\n"
+  "Span {note.span}: {note.entry.element.label()} {verdict}\n"
 }
 
 fn aged_line(notes: Notes, start: Date) -> Text {
@@ -75,8 +81,8 @@ pub fn of_bridge(notes: Notes, start: Date, policy: Policy, horizon: Horizon) ->
 
   var repairs = ""
   for note in ordered {
-    if note.entry.element.group == :deck {
-      repairs += repair_line(note, own_years(note, start, policy, horizon), start, policy.trigger)
+    if has_repair_line(note.entry.element, policy) {
+      repairs += repair_line(note, own_years(note, start, policy, horizon), start, policy)
     }
   }
 
@@ -101,7 +107,7 @@ pub fn of_note(note: Note, start: Date, policy: Policy, horizon: Horizon) -> Tex
 
   var text = "Span {note.span}: {element.label()}, from the session of {note.entered}\n"
   text += reports.state_table(["Year", "Unit"], rows)
-  if element.group == :deck { text += repair_line(note, years, start, policy.trigger) }
+  if has_repair_line(element, policy) { text += repair_line(note, years, start, policy) }
   if note.entered != start { text += "This note was carried over from {note.entered}\n" }
   text
 }

@@ -22,7 +22,7 @@ data Typed { span: Span, kind: Kind, hundredths: [u16; 4], age: Age, is_december
 type Typing = List<Typed> where 1 <= it.size <= 8
 
 // Each of the first three rows of a table is 1000 cut in three places.
-data Terms { cuts: [[Thousandths; 3]; 3], importance: Importance }
+data Terms { cuts: [[Thousandths; 3]; 3], importance: Importance, trigger_tenths: Thousandths? }
 data Owner { terms: [Terms; 4], trigger_tenths: Thousandths }
 
 fn Typed.amounts(self) -> [Int; 4] {
@@ -42,6 +42,7 @@ fn Owner.policy(self) -> Policy {
   var text = "trigger {Points.units(@trigger_tenths)}\n"
   for kind in Kind.all {
     terms = @terms[Int(kind)]
+    if terms.trigger_tenths is some(own) { text += "trigger {kind.code} {Points.units(own)}\n" }
     text += "importance {kind.code} {terms.importance}\ntable {kind.code}\n"
     for from in 0..4 {
       text += terms.row(from).map(share => "{share}").join(" ") + "\n"
@@ -217,14 +218,13 @@ test "a bridge's forecast prints the model's years, with exact totals and no ris
   }
 }
 
-test "both forecasts name the first year in which a deck's printed health is below the trigger" (
+test "both forecasts name the first year in which a note's printed health is below its trigger" (
   typing: Typing,
   given: Owner,
   years: Years,
 ) {
   recorded = notes_of(typing)
   policy = given.policy()
-  limit = "the repair trigger of {Points.units(given.trigger_tenths)}"
 
   var repairs = List<Text>()
   for typed in standing(typing) {
@@ -247,10 +247,14 @@ test "both forecasts name the first year in which a deck's printed health is bel
       expect below.pop() == "This note was carried over from {typed.entered()}"
     }
 
-    expect below.size == if typed.kind.is_deck { 1 } else { 0 }
-    if not typed.kind.is_deck { continue }
+    own = given.terms[Int(typed.kind)].trigger_tenths
+    has_line = typed.kind.is_deck or own is not none
+    expect below.size == if has_line { 1 } else { 0 }
+    if not has_line { continue }
 
-    verdict = match healths.find_where(each => each.units < given.trigger_tenths) {
+    trigger_tenths = own else given.trigger_tenths
+    limit = "the repair trigger of {Points.units(trigger_tenths)}"
+    verdict = match healths.find_where(each => each.units < trigger_tenths) {
       some(0) => "is already below {limit}"
       some(row) if row < typed.age => "fell below {limit} in {2000 - typed.age + row}"
       some(row) => "falls below {limit} in {2000 - typed.age + row}"

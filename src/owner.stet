@@ -1,4 +1,4 @@
-// The bridge owner's file, which has the transition tables and may set importance and the trigger.
+// The bridge owner's file, which has the transition tables and may set importance and triggers.
 import ./elements { Element }
 import ./health { Health, Importance, Points, Weights }
 import ./transitions { Table }
@@ -6,7 +6,15 @@ import ./transitions { Table }
 pub data Policy {
   tables: Map<Element, Table> = Map(),
   weights: Weights = Weights {},
-  trigger: Health = 60,  // A deck is due for repair once its health is below this.
+  trigger: Health = 60,  // for each element that doesn't have its own
+  own_triggers: Map<Element, Health> = Map(),
+}
+
+// An element is due for repair once its health is below this.
+pub fn Policy.trigger_for(self, element: Element) -> Health {
+  claim if @own_triggers.get(element) is some(own) { result == own } else { result == @trigger }
+
+  @own_triggers.get(element) else @trigger
 }
 
 pub data BadLine { number: Int, reason: Text }
@@ -67,8 +75,20 @@ fn Policy.set_importance(edit self, line: Line) {
   @weights.overrides[element] = Importance.of(number) else fail line.bad(importance_form)
 }
 
+fn Line.trigger(self, word: Str) -> Health {
+  points = Points.read(word) else fail @bad(trigger_form)
+  Health.of(points) else fail @bad(trigger_form)
+}
+
+fn Policy.set_own_trigger(edit self, line: Line) {
+  element = line.element(line.words[1])
+  if @own_triggers.has(element) { fail line.bad("{element.label()} already has a trigger") }
+  @own_triggers[element] = line.trigger(line.words[2])
+}
+
 const importance_form = "importance is a whole number from 1 to 1000"
 const trigger_form = "the trigger is a health from 0 to 100, with at most one decimal"
+const line_forms = "expected table ELEMENT..., importance ELEMENT N or trigger [ELEMENT] HEALTH"
 
 pub fn parse(text: Str) -> Policy {
   lines = lines_of(text)
@@ -85,10 +105,10 @@ pub fn parse(text: Str) -> Policy {
       ["trigger", word] => {
         if has_trigger { fail line.bad("the trigger is already set") }
         has_trigger = true
-        points = Points.read(word) else fail line.bad(trigger_form)
-        policy.trigger = Health.of(points) else fail line.bad(trigger_form)
+        policy.trigger = line.trigger(word)
       }
-      else => fail line.bad("expected table ELEMENT..., importance ELEMENT N or trigger HEALTH")
+      ["trigger", _, _] => policy.set_own_trigger(line)
+      else => fail line.bad(line_forms)
     }
   }
 

@@ -16,6 +16,12 @@ test "a file sets tables, importance and the trigger" {
     == [[900, 90, 10, 0], [0, 950, 50, 0], [0, 0, 800, 200], [0, 0, 0, 1000]]
 }
 
+test "an element's own trigger outranks the general one, whichever comes first" {
+  policy = parse(each("trigger 80\ntrigger 300 55.5", "trigger Strip-Seal-Joint 55.5\ntrigger 80"))
+  expect policy.trigger_for(:strip_seal_joint) == 55.5
+  expect policy.trigger_for(:concrete_deck) == 80
+}
+
 test "a file may begin with a byte-order mark" { expect parse("\u{feff}trigger 55").trigger == 55 }
 
 test "a bad row is refused, with its line" {
@@ -37,6 +43,8 @@ test "nothing is set twice" {
   expect problem("importance 12 1\nimportance 12 2")
     == "line 2: 12 concrete-deck already has an importance"
   expect problem("trigger 1\ntrigger 2") == "line 2: the trigger is already set"
+  expect problem("trigger 12 1\ntrigger concrete-deck 1")
+    == "line 2: 12 concrete-deck already has a trigger"
 }
 
 test "settings are within their ranges" {
@@ -44,6 +52,10 @@ test "settings are within their ranges" {
     == "accepted"
   expect problem("importance 12 {each("0", "1001", "1.5")}") == "line 1: {importance_form}"
   expect problem("trigger {each("-1", "100.1", "70.25")}") == "line 1: {trigger_form}"
+  expect problem("trigger 12 {each("0", "100")}") == "accepted"
+  expect problem("trigger 12 {each("-1", "100.1", "70.25", "low")}") == "line 1: {trigger_form}"
+  expect problem("trigger 12 70 80") == "line 1: {line_forms}"
+  expect problem("trigger deck 5") == "line 1: no element has the code or name 'deck'"
   expect problem("importance deck 5") == "line 1: no element has the code or name 'deck'"
 }
 
