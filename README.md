@@ -39,6 +39,8 @@ couldn't go on, as when a file is damaged or can't be saved.
 - `trigger HEALTH` is the health below which a deck is due for repair. The default is 60.
 - `trigger ELEMENT HEALTH` gives an element its own trigger, which outranks the general one. Forecasts then
   give its repair year, as they do a deck's.
+- `cost ELEMENT FAIR POOR SEVERE` is the price of making one unit in each of those states good, from 0 to
+  1000000 with at most two decimals.
 
 ## Limits
 - The index weights element types by importance alone, whatever their size. So 5000 m2 of severe deck and

@@ -61,9 +61,7 @@ pub const help = """
     """
 
 fn parse_amount(word: Str) -> Amount {
-  // Decimals may have an exponent, but in field notes a letter among digits is a slip.
-  if word.bytes.any(byte => byte.is_letter()) { fail Mistake.not_a_quantity(word) }
-  Amount.read(word) else fail Mistake.not_a_quantity(word)
+  entries.read_amount(word) else fail Mistake.not_a_quantity(word)
 }
 
 fn parse_entry(words: [Str]) -> Entry {

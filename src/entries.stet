@@ -44,6 +44,11 @@ pub Slip is Shown {
   }
 }
 
+pub fn read_amount(word: Str) -> Amount? {
+  // Decimals may have an exponent, but in what people type here a letter among digits is a slip.
+  if word.bytes.any(byte => byte.is_letter()) { none } else { Amount.read(word) }
+}
+
 // Writes an amount as a person would type it.
 pub fn short(amount: Amount) -> Text { amount.text().without_trailing_zeros() }
 

@@ -18,7 +18,7 @@ import ./session { Session }
 // Takes a bridge's element notes. Type help at its prompt for the commands.
 data Options {
   bridge: cli.File,  // the folder that keeps this bridge's sessions
-  owner: cli.File?,  // the owner's transition tables, importance and repair trigger
+  owner: cli.File?,  // the owner's transition tables, importance, triggers and costs
   date: Date?,       // the day of the inspection, if it wasn't today
 }
 

@@ -902,6 +902,16 @@ test "an element with its own trigger has a repair line in both forecasts" with 
   })
 }
 
+test "a second cost for one element stops the program" with scenarios {
+  with_tool(() => {
+    settings = "trigger 12 70\ncost 12 1 2 3\ncost concrete-deck 1 2 4"
+    expect run_with(settings, "2024-06-01", "plan\n") == CommandResult {
+      exit_code: 2,
+      stderr: "rollup: the owner's file, line 3: 12 concrete-deck already has a cost\n",
+    }
+  })
+}
+
 test "a forecast is refused without a note, a table or a sensible horizon" with scenarios {
   with_tool(() => {
     expect answer("forecast") == "There are no notes yet.\n"

@@ -1,5 +1,8 @@
-// The bridge owner's file, which has the transition tables and may set importance and triggers.
+// The bridge owner's file, which has the transition tables and may set importance, triggers and
+// costs.
+import ./costs { Price, Prices }
 import ./elements { Element }
+import ./entries
 import ./health { Health, Importance, Points, Weights }
 import ./transitions { Table }
 
@@ -8,6 +11,7 @@ pub data Policy {
   weights: Weights = Weights {},
   trigger: Health = 60,  // for each element that doesn't have its own
   own_triggers: Map<Element, Health> = Map(),
+  prices: Map<Element, Prices> = Map(),
 }
 
 // An element is due for repair once its health is below this.
@@ -86,9 +90,25 @@ fn Policy.set_own_trigger(edit self, line: Line) {
   @own_triggers[element] = line.trigger(line.words[2])
 }
 
+fn Line.price(self, word: Str) -> Price {
+  amount = entries.read_amount(word) else fail @bad(price_form)
+  Price.of(amount) else fail @bad(price_form)
+}
+
+fn Policy.set_prices(edit self, line: Line) {
+  element = line.element(line.words[1])
+  if @prices.has(element) { fail line.bad("{element.label()} already has a cost") }
+  @prices[element] = Prices {
+    fair: line.price(line.words[2]),
+    poor: line.price(line.words[3]),
+    severe: line.price(line.words[4]),
+  }
+}
+
 const importance_form = "importance is a whole number from 1 to 1000"
 const trigger_form = "the trigger is a health from 0 to 100, with at most one decimal"
-const line_forms = "expected table ELEMENT..., importance ELEMENT N or trigger [ELEMENT] HEALTH"
+const price_form = "a price is from 0 to 1000000, with at most two decimals"
+const line_forms = "expected table ELEMENT..., importance ELEMENT N, trigger [ELEMENT] HEALTH or cost ELEMENT FAIR POOR SEVERE"
 
 pub fn parse(text: Str) -> Policy {
   lines = lines_of(text)
@@ -108,6 +128,7 @@ pub fn parse(text: Str) -> Policy {
         policy.trigger = line.trigger(word)
       }
       ["trigger", _, _] => policy.set_own_trigger(line)
+      ["cost", _, _, _, _] => policy.set_prices(line)
       else => fail line.bad(line_forms)
     }
   }

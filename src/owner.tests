@@ -22,6 +22,22 @@ test "an element's own trigger outranks the general one, whichever comes first" 
   expect policy.trigger_for(:concrete_deck) == 80
 }
 
+test "a cost gives the prices for fair, poor and severe" {
+  policy = parse("cost 12 0 20.25 1000000  # per m2\ncost open-joint 1 2 3")
+  expect policy.prices == Map.of_pairs([
+    (Element.concrete_deck, Prices { fair: 0, poor: 20.25, severe: 1_000_000 }),
+    (Element.open_joint, Prices { fair: 1, poor: 2, severe: 3 }),
+  ])
+}
+
+test "a bad cost is refused, with its line" {
+  bad = each("-0.01", "1000000.01", "1.005", "1e3", "1,000", "free")
+  expect problem("\ncost 12 " + each("{bad} 1 1", "1 {bad} 1", "1 1 {bad}"))
+    == "line 2: {price_form}"
+  expect problem(each("cost", "cost 12 1 2", "cost 12 1 2 3 4")) == "line 1: {line_forms}"
+  expect problem("cost deck 1 2 3") == "line 1: no element has the code or name 'deck'"
+}
+
 test "a file may begin with a byte-order mark" { expect parse("\u{feff}trigger 55").trigger == 55 }
 
 test "a bad row is refused, with its line" {
@@ -60,7 +76,7 @@ test "settings are within their ranges" {
 }
 
 test "no damage to a file makes the parser panic" (position: u8, insert: Text) {
-  text = "trigger 70\nimportance 12 5\ntable 12\n{rows}"
+  text = "trigger 70\nimportance 12 5\ntrigger 12 80\ncost 12 1 2.5 3\ntable 12\n{rows}"
   at = Int(position) % text.size
   _ = problem("{text[..at]}{insert}{text[at + 1..]}")
 }
