@@ -18,6 +18,7 @@ pub type Command =
   | history
   | years(Horizon)
   | forecast(only: Element?)
+  | plan
 
 // A line that is no command at all.
 pub data NotUnderstood { word: Text }
@@ -54,7 +55,8 @@ pub const help = """
     rollup            total each span and the whole bridge
     forecast          forecast the whole bridge, and each deck's repair year
     forecast ELEMENT  forecast one element of the span, year by year
-    years N           set how far a forecast looks
+    plan              plan the repairs and their cost, with no limit on money
+    years N           set how far a forecast or a plan looks
     history           list the past sessions
     rollup DATE       total a past session
     help, quit
@@ -124,6 +126,8 @@ pub fn parse(line: Str) -> Command {
     ("forecast", []) => :forecast(none)
     ("forecast", [name]) => :forecast(elements.identify(name))
     ("forecast", _) => fail Mistake.usage("forecast, or forecast ELEMENT")
+    ("plan", []) => :plan
+    ("plan", _) => fail Mistake.usage("nothing after plan")
     _ if looks_like_entry(words) => :enter(parse_entry(words))
     else => fail NotUnderstood { word: first }
   }

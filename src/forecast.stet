@@ -29,7 +29,7 @@ spec fn follows(before: Year, after: Year, tables: Map<Element, Table>) -> Bool 
   }
 }
 
-fn next_year(year: Year, tables: Map<Element, Table>) -> Year {
+pub fn next_year(year: Year, tables: Map<Element, Table>) -> Year {
   require year.parts.all(part => tables.has(part.element))
   claim health.have_worn(year.parts, result.parts)
   claim follows(year, result, tables)

@@ -925,6 +925,87 @@ test "a forecast is refused without a note, a table or a sensible horizon" with 
   })
 }
 
+const deck_prices = "trigger 90\ncost 12 10 50 200"
+const deck_and_railing = "span 1\n12 1000 1000 0 0 0\n330 100 100 0 0 0"
+
+test "a plan with no limit repairs a note whenever it falls due" with scenarios {
+  with_tool(() => {
+    enter_on("2024-03-01", deck_and_railing)
+    expect run_with(deck_prices, "2024-03-01", "years 9\nplan\n") == CommandResult {
+      stdout: """
+        Session of 2024-03-01, starting from 2 notes of 2024-03-01.
+        Forecasts now look 9 years ahead.
+        Repair plan from 2024 to 2033, with no limit
+        Year  Span  Element            Due  Health  Cost
+        2028  1     12 concrete-deck  2028    86.7  6086
+        2032  1     12 concrete-deck  2032    86.7  6086
+        Total cost: 12172
+
+        Year  Without repairs  With repairs
+        2024            100.0         100.0
+        2029             83.3          95.2
+        2033             70.3          93.7
+
+        No cost is given for 330 metal-railing
+
+        """,
+    }
+  })
+}
+
+test "a plan goes by the owner's importance, triggers and prices" with scenarios {
+  with_tool(() => {
+    enter_on(
+      "2024-06-01",
+      "span 1\n107 10 0 10 0 0\n330 10 0 5 5 0\n310 8 8 0 0 0\n300 10 10 0 0 0",
+    )
+    settings = "trigger 107 70\nimportance 330 11\ncost 107 1.24 0 0\ncost 330 0.25 0.25 0"
+    expect run_with(settings, "2024-06-01", "years 1\nplan\n") == CommandResult {
+      stdout: """
+        Session of 2024-06-01, starting from 4 notes of 2024-06-01.
+        Forecasts now look 1 year ahead.
+        Repair plan from 2024 to 2025, with no limit
+        Year  Span  Element             Due  Health  Cost
+        2024  1     330 metal-railing  2024    50.0     3
+        2024  1     107 steel-girder   2024    66.7    12
+        Total cost: 15
+
+        Year  Without repairs  With repairs
+        2024             67.3         100.0
+        2025             64.0          96.7
+
+        No cost is given for 300 strip-seal-joint, 310 elastomeric-bearing
+
+        """,
+    }
+  })
+}
+
+test "without a note or a table, a plan is answered as a forecast is" with scenarios {
+  with_tool(() => {
+    expect answer("plan") == "There are no notes yet.\n"
+    _ = answer(two_spans)
+    write_file("owner.txt", each("", "cost 12 1 2 3", "cost 12 1 2 3\n{tenth_a_year}"))
+    refused = run_command(with_owner, input: "plan")
+    expect refused.stderr.contains("there's no transition table for ")
+    expect refused == run_command(with_owner, input: "forecast")
+  })
+}
+
+test "a plan saves nothing, and a forecast after it assumes no repairs" with scenarios {
+  with_tool(() => {
+    enter_on("2024-03-01", deck_and_railing)
+    saved = read_file("bridge/2024-03-01.json")
+    others = "forecast\nrollup\nhistory"
+    before = run_with(deck_prices, "2026-12-31", others).stdout
+    after = run_with(deck_prices, "2026-12-31", "plan\n{others}").stdout
+    expect after.contains("Total cost: 48688\n")
+    expect after.ends_with(before.cut('\n').1 else panic("there's a greeting"))
+    expect read_file("bridge/2024-03-01.json") == saved
+    expect read_file("bridge/2026-12-31.json") is none
+  })
+}
+
 fn screen(app: HostProcess) -> Text {
   var pane = tui.Pane.new(80, 24, 0)
   _ = pane.push(app.terminal_output().bytes)

@@ -126,3 +126,6 @@ pub fn Notes.of_span(self, span: Str) -> List<Note> {
 
   @all.filter(note => note.span == span).sorted_by(note => note.entry.element.code)
 }
+
+// Returns the notes by span and then by code, as a rollup lists them.
+pub fn Notes.in_order(self) -> List<Note> { @spans().flat_map(span => @of_span(span)) }

@@ -9,7 +9,7 @@ import ./owner { Policy }
 import ./reports
 
 // Returns the years from the start that a summary shows: every `step`, and the last.
-fn milestones(horizon: Horizon, step: Int) -> List<Int> {
+pub fn milestones(horizon: Horizon, step: Int) -> List<Int> {
   require step > 0
 
   var shown = List<Int>()
@@ -76,7 +76,7 @@ fn aged_line(notes: Notes, start: Date) -> Text {
 pub fn of_bridge(notes: Notes, start: Date, policy: Policy, horizon: Horizon) -> Text {
   if notes.all.is_empty() { return reports.no_notes }
 
-  ordered = notes.spans().flat_map(span => notes.of_span(span))
+  ordered = notes.in_order()
   years = forecast.run(ordered, policy.tables, start.year, start.year + horizon)
 
   var repairs = ""

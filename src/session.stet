@@ -9,6 +9,7 @@ import ./forecast { Horizon }
 import ./notes { Note, Notes }
 import ./outlook
 import ./owner { Policy }
+import ./plan_report
 import ./reports
 
 pub type Session {
@@ -126,5 +127,6 @@ pub fn Session.run(edit self, command: Command) -> Text {
       "Forecasts now look {horizon.with_noun("year", "years")} ahead.\n"
     }
     :forecast(only) => @forecast(only)
+    :plan => plan_report.of_bridge(@notes(), @date.year, @policy, @horizon)
   }
 }

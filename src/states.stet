@@ -27,6 +27,8 @@ pub fn States.empty() -> States { States { good: 0, fair: 0, poor: 0, severe: 0 
 
 pub fn States.total(self) -> Grains { @good + @fair + @poor + @severe }
 
+pub fn States.made_good(self) -> States { States { good: @total(), fair: 0, poor: 0, severe: 0 } }
+
 pub fn States.plus(self, other: States) -> States {
   States {
     good: @good + other.good,

@@ -1,0 +1,85 @@
+// Decides which notes are repaired in which year.
+import time
+import ./costs { Money }
+import ./forecast
+import ./health { Part, Points }
+import ./notes { Note }
+import ./owner { Policy }
+
+pub data NoCost {}
+
+pub NoCost is Shown {
+  fn text(self) -> Text {
+    "no cost is given for any of this bridge's elements; add a cost line to the owner's file"
+  }
+}
+
+// The repair of a note that's due, as it stands in one year.
+pub data Job {
+  note: Size,  // its position among the plan's notes
+  due: Int,    // the year since which it has been below its trigger
+  health: Points,
+  cost: Money,
+}
+
+// `parts` are the notes after the year's work, each in the same position in every year.
+pub data Year { parts: List<Part>, repairs: List<Job> }
+
+// Returns the repair year of each note that has one by `first`, keyed by the note's position.
+fn due_at_start(notes: [Note], policy: Policy, first: time.Year) -> Map<Size, Int> {
+  var due_since = Map<Size, Int>()
+  for at, note in notes {
+    past = forecast.run([note], policy.tables, note.entered.year, first)
+    trigger = policy.trigger_for(note.entry.element)
+    if forecast.years_until_repair(past, 0, trigger) is some(ahead) {
+      due_since[at] = note.entered.year + ahead
+    }
+  }
+
+  due_since
+}
+
+// Returns a job for each part that's due this year, in the order in which they're tried.
+fn due_jobs(parts: [Part], policy: Policy, due_since: Map<Size, Int>, year: Int) -> List<Job> {
+  var jobs = List<Job>()
+  for at, part in parts {
+    prices = policy.prices.get(part.element) else continue
+    printed = health.of_element(part.states)
+    if printed < policy.trigger_for(part.element) {
+      due = due_since.get(at) else year
+      jobs.push(Job { note: at, due, health: printed, cost: prices.cost_of(part.states) })
+    }
+  }
+
+  // The sort is stable, so a tie keeps the order of the notes.
+  jobs.sorted_by(job => (-policy.weights.of(parts[job.note].element), job.health))
+}
+
+fn work(parts: [Part], jobs: [Job]) -> Year {
+  var year = Year { parts, repairs: [] }
+  for job in jobs {
+    year.parts[job.note].states = parts[job.note].states.made_good()
+    year.repairs.push(job)
+  }
+
+  year
+}
+
+// Returns each calendar year from `first` to `last`. Of two notes that are equally pressing, the
+// earlier in `notes` is tried first.
+pub fn run(notes: [Note], policy: Policy, first: time.Year, last: Int) -> List<Year> {
+  require first <= last, notes.all(note => note.entered.year <= first)
+
+  var parts = forecast.run(notes, policy.tables, first, first)[0].parts
+  if not notes.any(note => policy.prices.has(note.entry.element)) { fail NoCost {} }
+
+  var years = List<Year>(), due_since = due_at_start(notes, policy, first)
+  for ahead in 0..last - first + 1 {
+    year = work(parts, due_jobs(parts, policy, due_since, first + ahead))
+    due_since = Map()
+    parts = forecast.next_year(forecast.Year { parts: year.parts }, policy.tables).parts
+    years.push(year)
+  }
+
+  years
+}

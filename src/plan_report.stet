@@ -1,0 +1,65 @@
+// Runs a repair plan for the whole bridge, and lays it out.
+import time
+import unicode
+import ./forecast { Horizon }
+import ./health { Part }
+import ./notes { Note, Notes }
+import ./outlook
+import ./owner { Policy }
+import ./plan { Year }
+import ./reports
+
+fn repairs(notes: [Note], years: [Year], first: time.Year) -> Text {
+  var rows: List<List<Text>> = [["Year", "Span", "Element", "Due", "Health", "Cost"]]
+  for ahead, year in years {
+    for job in year.repairs {
+      note = notes[job.note]
+      label = note.entry.element.label()
+      rows.push(["{first + ahead}", note.span, label, "{job.due}", "{job.health}", "{job.cost}"])
+    }
+  }
+
+  total = "Total cost: {years.sum(year => year.repairs.sum(job => job.cost))}\n"
+  if rows.size == 1 { return total }
+  unicode.format_table(rows, [:left, :left, :left, :right, :right, :right]) + total
+}
+
+fn index_table(
+  notes: [Note],
+  years: [Year],
+  first: time.Year,
+  policy: Policy,
+  horizon: Horizon,
+) -> Text {
+  unrepaired = forecast.run(notes, policy.tables, first, first + horizon)
+  var rows: List<List<Text>> = [["Year", "Without repairs", "With repairs"]]
+  for ahead in outlook.milestones(horizon, 5) {
+    without = reports.index_of(unrepaired[ahead].parts, policy.weights)
+    repaired = reports.index_of(years[ahead].parts, policy.weights)
+    rows.push(["{first + ahead}", "{without}", "{repaired}"])
+  }
+
+  unicode.format_table(rows, [:left, :right, :right])
+}
+
+fn no_cost_line(parts: [Part], policy: Policy) -> Text {
+  unpriced = reports.elements_in(parts).filter(element => not policy.prices.has(element))
+  if unpriced.is_empty() { return "" }
+  "No cost is given for {unpriced.map(element => element.label()).join(", ")}\n"
+}
+
+pub fn of_bridge(notes: Notes, first: time.Year, policy: Policy, horizon: Horizon) -> Text {
+  if notes.all.is_empty() { return reports.no_notes }
+
+  ordered = notes.in_order()
+  last = first + horizon
+  years = plan.run(ordered, policy, first, last)
+
+  var sections: List<Text> = [
+    "Repair plan from {first} to {last}, with no limit\n" + repairs(ordered, years, first),
+    index_table(ordered, years, first, policy, horizon),
+  ]
+  left_out = no_cost_line(years[0].parts, policy)
+  if not left_out.is_empty() { sections.push(left_out) }
+  sections.join("\n")
+}
