@@ -4,6 +4,7 @@ import ./elements { Element }
 import ./entries { Amount, Entry, Figures }
 import ./forecast { Horizon }
 import ./notes
+import ./plan { Budget }
 
 pub type Command =
   | nothing
@@ -18,7 +19,7 @@ pub type Command =
   | history
   | years(Horizon)
   | forecast(only: Element?)
-  | plan
+  | plan(budget: Budget?)
 
 // A line that is no command at all.
 pub data NotUnderstood { word: Text }
@@ -43,6 +44,7 @@ pub Mistake is Shown {
 
 const rollup_form = "rollup, or rollup YYYY-MM-DD"
 const years_form = "years N, with N from 1 to 1000"
+const plan_form = "plan, or plan BUDGET, with a whole number from 0 to 1000000000000"
 const entry_form = "ELEMENT TOTAL GOOD FAIR POOR SEVERE"
 
 pub const help = """
@@ -56,6 +58,7 @@ pub const help = """
     forecast          forecast the whole bridge, and each deck's repair year
     forecast ELEMENT  forecast one element of the span, year by year
     plan              plan the repairs and their cost, with no limit on money
+    plan BUDGET       plan them within a yearly budget
     years N           set how far a forecast or a plan looks
     history           list the past sessions
     rollup DATE       total a past session
@@ -98,6 +101,11 @@ fn parse_horizon(word: Str) -> Horizon {
   Horizon.of(count) else fail Mistake.usage(years_form)
 }
 
+fn parse_budget(word: Str) -> Budget {
+  amount = word.to_int() else fail Mistake.usage(plan_form)
+  Budget.of(amount) else fail Mistake.usage(plan_form)
+}
+
 fn parse_span(name: Str) -> Text {
   if not notes.is_span_name(name) { fail Mistake.unprintable_name }
   name
@@ -126,8 +134,9 @@ pub fn parse(line: Str) -> Command {
     ("forecast", []) => :forecast(none)
     ("forecast", [name]) => :forecast(elements.identify(name))
     ("forecast", _) => fail Mistake.usage("forecast, or forecast ELEMENT")
-    ("plan", []) => :plan
-    ("plan", _) => fail Mistake.usage("nothing after plan")
+    ("plan", []) => :plan(none)
+    ("plan", [budget]) => :plan(parse_budget(budget))
+    ("plan", _) => fail Mistake.usage(plan_form)
     _ if looks_like_entry(words) => :enter(parse_entry(words))
     else => fail NotUnderstood { word: first }
   }

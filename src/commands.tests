@@ -46,4 +46,13 @@ test "a forecast looks from 1 to 1000 years ahead" {
     == "expected years N, with N from 1 to 1000"
 }
 
+test "a plan has no limit, or a whole yearly budget of up to a trillion" {
+  expect parse("Plan") == :plan(none)
+  expect parse("plan 0") == :plan(0)
+  expect parse("plan 1000000000000") == :plan(1_000_000_000_000)
+  bad = each("-1", "10.5", "10.0", "1e3", "5,000", "1000000000001", "9".repeat(30), "all", "5 5")
+  expect refusal("plan {bad}") == "expected {plan_form}"
+  expect help.contains("\nplan  ") and help.contains("\nplan BUDGET  ")
+}
+
 test "no line makes the parser panic" (line: Text) { _ = refusal(line) }

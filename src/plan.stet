@@ -6,6 +6,9 @@ import ./health { Part, Points }
 import ./notes { Note }
 import ./owner { Policy }
 
+// What's added to the money each year.
+pub type Budget = Int where 0 <= it <= 1_000_000_000_000
+
 pub data NoCost {}
 
 pub NoCost is Shown {
@@ -22,8 +25,11 @@ pub data Job {
   cost: Money,
 }
 
-// `parts` are the notes after the year's work, each in the same position in every year.
-pub data Year { parts: List<Part>, repairs: List<Job> }
+// `parts` are the notes after the year's work, each in the same position in every year. Both lists
+// of jobs are in the order in which they were tried.
+pub data Year { parts: List<Part>, repairs: List<Job>, waiting: List<Job> }
+
+pub fn Year.cost(self) -> Money { @repairs.sum(job => job.cost) }
 
 // Returns the repair year of each note that has one by `first`, keyed by the note's position.
 fn due_at_start(notes: [Note], policy: Policy, first: time.Year) -> Map<Size, Int> {
@@ -55,11 +61,17 @@ fn due_jobs(parts: [Part], policy: Policy, due_since: Map<Size, Int>, year: Int)
   jobs.sorted_by(job => (-policy.weights.of(parts[job.note].element), job.health))
 }
 
-fn work(parts: [Part], jobs: [Job]) -> Year {
-  var year = Year { parts, repairs: [] }
+// Tries the jobs in order. `money` is none if there's no limit.
+fn work(parts: [Part], jobs: [Job], money: Money?) -> Year {
+  var year = Year { parts, repairs: [], waiting: [] }, spent: Money = 0
   for job in jobs {
-    year.parts[job.note].states = parts[job.note].states.made_good()
-    year.repairs.push(job)
+    if money is some(limit) and spent + job.cost > limit {
+      year.waiting.push(job)
+    } else {
+      spent += job.cost
+      year.parts[job.note].states = parts[job.note].states.made_good()
+      year.repairs.push(job)
+    }
   }
 
   year
@@ -67,16 +79,24 @@ fn work(parts: [Part], jobs: [Job]) -> Year {
 
 // Returns each calendar year from `first` to `last`. Of two notes that are equally pressing, the
 // earlier in `notes` is tried first.
-pub fn run(notes: [Note], policy: Policy, first: time.Year, last: Int) -> List<Year> {
+pub fn run(
+  notes: [Note],
+  policy: Policy,
+  first: time.Year,
+  last: Int,
+  budget: Budget?,
+) -> List<Year> {
   require first <= last, notes.all(note => note.entered.year <= first)
 
   var parts = forecast.run(notes, policy.tables, first, first)[0].parts
   if not notes.any(note => policy.prices.has(note.entry.element)) { fail NoCost {} }
 
-  var years = List<Year>(), due_since = due_at_start(notes, policy, first)
+  var years = List<Year>(), due_since = due_at_start(notes, policy, first), spent: Money = 0
   for ahead in 0..last - first + 1 {
-    year = work(parts, due_jobs(parts, policy, due_since, first + ahead))
-    due_since = Map()
+    money: Money? = if budget is some(yearly) { i128(yearly) * (ahead + 1) - spent } else { none }
+    year = work(parts, due_jobs(parts, policy, due_since, first + ahead), money)
+    spent += year.cost()
+    due_since = Map.of(year.waiting, job => (job.note, job.due))
     parts = forecast.next_year(forecast.Year { parts: year.parts }, policy.tables).parts
     years.push(year)
   }

@@ -6,7 +6,7 @@ import ./health { Part }
 import ./notes { Note, Notes }
 import ./outlook
 import ./owner { Policy }
-import ./plan { Year }
+import ./plan { Budget, Job, Year }
 import ./reports
 
 fn repairs(notes: [Note], years: [Year], first: time.Year) -> Text {
@@ -19,7 +19,7 @@ fn repairs(notes: [Note], years: [Year], first: time.Year) -> Text {
     }
   }
 
-  total = "Total cost: {years.sum(year => year.repairs.sum(job => job.cost))}\n"
+  total = "Total cost: {years.sum(year => year.cost())}\n"
   if rows.size == 1 { return total }
   unicode.format_table(rows, [:left, :left, :left, :right, :right, :right]) + total
 }
@@ -42,24 +42,37 @@ fn index_table(
   unicode.format_table(rows, [:left, :right, :right])
 }
 
+fn waiting_line(note: Note, job: Job, last: Int) -> Text {
+  subject = "Span {note.span}: {note.entry.element.label()}"
+  "{subject} is still waiting in {last}, due in {job.due}, cost {job.cost}\n"
+}
+
 fn no_cost_line(parts: [Part], policy: Policy) -> Text {
   unpriced = reports.elements_in(parts).filter(element => not policy.prices.has(element))
   if unpriced.is_empty() { return "" }
   "No cost is given for {unpriced.map(element => element.label()).join(", ")}\n"
 }
 
-pub fn of_bridge(notes: Notes, first: time.Year, policy: Policy, horizon: Horizon) -> Text {
+pub fn of_bridge(
+  notes: Notes,
+  first: time.Year,
+  policy: Policy,
+  horizon: Horizon,
+  budget: Budget?,
+) -> Text {
   if notes.all.is_empty() { return reports.no_notes }
 
   ordered = notes.in_order()
   last = first + horizon
-  years = plan.run(ordered, policy, first, last)
+  years = plan.run(ordered, policy, first, last, budget)
 
+  limit = if budget is some(yearly) { "{yearly} a year" } else { "no limit" }
   var sections: List<Text> = [
-    "Repair plan from {first} to {last}, with no limit\n" + repairs(ordered, years, first),
+    "Repair plan from {first} to {last}, with {limit}\n" + repairs(ordered, years, first),
     index_table(ordered, years, first, policy, horizon),
   ]
-  left_out = no_cost_line(years[0].parts, policy)
+  waiting = years[horizon].waiting.map(job => waiting_line(ordered[job.note], job, last))
+  left_out = waiting.join("") + no_cost_line(years[0].parts, policy)
   if not left_out.is_empty() { sections.push(left_out) }
   sections.join("\n")
 }

@@ -127,6 +127,6 @@ pub fn Session.run(edit self, command: Command) -> Text {
       "Forecasts now look {horizon.with_noun("year", "years")} ahead.\n"
     }
     :forecast(only) => @forecast(only)
-    :plan => plan_report.of_bridge(@notes(), @date.year, @policy, @horizon)
+    :plan(budget) => plan_report.of_bridge(@notes(), @date.year, @policy, @horizon, budget)
   }
 }

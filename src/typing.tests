@@ -14,6 +14,7 @@ test "a total that's still being typed, or a command of two words, isn't marked"
   expect judge(each("12 0", "12 0.", "12 0.0", " 12 0", "310 ")) == :undecided
   expect judge(each("span 2 ", "years 5 ", "remove 310 ", "forecast 12 ", "find 8.5 ", "# 8.5 "))
     == :undecided
+  expect judge(each("plan ", "plan 5000", "plan 5000 ")) == :undecided
 }
 
 // Small quantities, so that the states often come to just under or over the total.
