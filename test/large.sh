@@ -39,3 +39,26 @@ grep -q '^Notes aged from an earlier year: 1000 of 1000$' out
 [ "$(grep -c 'fell below the repair trigger of 60.0 in 106$' out)" = 201 ]
 [ "$(grep -c ' 200000000000.00 ' out)" = 505 ]
 [ "$(grep -c ' m2  *1000000000.00 ' out)" = 3021 ]
+
+# The longest plan there can be repairs every note in every year. Each repair costs the most that
+# one can, so the total is too large for 64 bits.
+cat > ruinous.txt <<'END'
+table 12 107 300 310 330
+0 0 0 1000
+0 0 0 1000
+0 0 0 1000
+0 0 0 1000
+END
+for code in 12 107 300 310 330; do echo "cost $code 1000000 1000000 1000000"; done >> ruinous.txt
+
+printf 'years 1000\nplan\n' | "$PROGRAM" ancient --date 2020-01-01 --owner ruinous.txt > out
+[ "$(grep -c ' 0.0  1000000000000000$' out)" = 1001000 ]
+grep -q '^Total cost: 1001000000000000000000$' out
+
+# The largest budget takes exactly 1000 years to save up for one of them.
+printf 'years 1000\nplan 1000000000000\n' |
+  "$PROGRAM" ancient --date 2020-01-01 --owner ruinous.txt > out
+grep -q '^3019  1     107 steel-girder    1     0.0  1000000000000000$' out
+grep -q '^Total cost: 1000000000000000$' out
+[ "$(grep -c ' is still waiting in 3020, due in 1, cost 1000000000000000$' out)" = 999 ]
+grep -q '^Span 1: 107 steel-girder is still waiting in 3020, due in 3020, ' out
