@@ -1,7 +1,8 @@
 # Bridge element condition rollup
 
 Takes an inspector's element notes a line at a time, catches entry slips, totals each span and the
-whole bridge with a health index, and forecasts when each deck falls below the repair trigger.
+whole bridge with a health index, forecasts when each deck falls below the repair trigger, and plans the
+repairs within a yearly budget.
 
     stet build
     tmp/main tmp/mill-road < example/notes.txt
@@ -36,13 +37,42 @@ couldn't go on, as when a file is damaged or can't be saved.
   is a year later, in thousandths.
 - `importance ELEMENT N` is from 1 to 1000. The defaults are girders 10, decks 8, bearings 4, joints 2
   and railings 1.
-- `trigger HEALTH` is the health below which a deck is due for repair. The default is 60.
+- `trigger HEALTH` is the health below which a note is due for repair. The default is 60.
 - `trigger ELEMENT HEALTH` gives an element its own trigger, which outranks the general one. Forecasts then
   give its repair year, as they do a deck's.
 - `cost ELEMENT FAIR POOR SEVERE` is the price of making one unit in each of those states good, from 0 to
   1000000 with at most two decimals.
 
+## Planning repairs
+`plan` has no limit on money, and `plan BUDGET` has a yearly budget, a whole number from 0 to
+1000000000000. A plan covers the whole bridge, from the year of the run's date to `years` later. It saves
+nothing, and a forecast still assumes no repairs. This is the sample bridge, entered and planned in 2026:
+
+    > years 10
+    Forecasts now look 10 years ahead.
+    > plan 3000
+    Repair plan from 2026 to 2036, with 3000 a year
+    Year  Span  Element                Due  Health  Cost
+    2033  1     300 strip-seal-joint  2033    47.9  1445
+    Total cost: 1445
+
+    Year  Without repairs  With repairs
+    2026             91.8          91.8
+    2031             83.8          83.8
+    2036             76.2          80.0
+
+    Span 2: 12 concrete-deck is still waiting in 2036, due in 2033, cost 38268
+    No cost is given for 330 metal-railing
+
+- Each note wears from its own year. It's due while its element has a cost and its printed health is below
+  its trigger. Due is the year since which it has been below, and Health is before the repair.
+- A repair makes the whole note good, and the note then wears again. It costs that year's unrounded
+  quantities times their prices, summed and rounded to a whole number, with a half going up.
+- Each year, the first too, adds the budget to what's unspent. The due notes are tried by higher importance,
+  then lower health, then span and code. One that the money doesn't cover waits, and the next is tried.
+
 ## Limits
+- No money is held back for a note that waits, so cheaper repairs can keep a more important one waiting.
 - The index weights element types by importance alone, whatever their size. So 5000 m2 of severe deck and
   1 m2 each of two other good decks score 66.7, and a bridge can score higher than any of its spans.
 - The default importance and trigger are guesses, for the owner to check. The owner should check the

@@ -1,6 +1,13 @@
 # A sample owner's file. The numbers are made up.
 trigger 70
+trigger 300 50   # joints may wear further
 importance 310 5
+
+# The price of making one unit good, from fair, poor and severe.
+cost 12   40    150  400
+cost 107  60    250  900
+cost 300  20.50 120  350
+cost 310  300   900 2500
 
 # Each row says where a state's quantity is a year later, in thousandths:
 # good, fair, poor, severe.

@@ -10,6 +10,10 @@ grep -qF '410 m2: good 250, fair 120, poor 35, severe 5 (from 2020-05-04)' out
 grep -qF 'Whole bridge: health index 91.8' out
 grep -qF 'Span 2: 12 concrete-deck falls below the repair trigger of 70.0 in 2027' out
 
+printf 'years 10\nplan 3000\n' | "$PROGRAM" bridge --date 2020-05-04 --owner "$example/owner.txt" > out
+grep -qF 'Total cost: 1445' out
+grep -qF 'Span 2: 12 concrete-deck is still waiting in 2030, due in 2027, cost ' out
+
 code=0
 printf 'span 3\nelast 8 6 1 0 0\n' | "$PROGRAM" bridge > out 2> err || code=$?
 [ "$code" = 1 ]
