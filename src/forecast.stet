@@ -29,10 +29,19 @@ spec fn follows(before: Year, after: Year, tables: Map<Element, Table>) -> Bool 
   }
 }
 
+pub spec fn a_year_on(parts: [Part], tables: Map<Element, Table>) -> [Part] {
+  parts.map(part => if tables.get(part.element) is some(yearly) {
+    Part { ..part, states: yearly.advance(part.states) }
+  } else {
+    part
+  })
+}
+
 pub fn next_year(year: Year, tables: Map<Element, Table>) -> Year {
   require year.parts.all(part => tables.has(part.element))
   claim health.have_worn(year.parts, result.parts)
   claim follows(year, result, tables)
+  claim result.parts == a_year_on(year.parts, tables)
 
   Year {
     parts: year.parts.map(part => Part {

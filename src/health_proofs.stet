@@ -20,6 +20,11 @@ spec fn score_of(thirds_left: Int, whole: Int) -> Int {
 
 spec fn nearest_tenth(score: Int) -> Int { (score + 1_500_000) / 3_000_000 }
 
+// An element's health as it's printed, in tenths.
+pub spec fn tenths(states: States) -> Int {
+  nearest_tenth(score_of(thirds(states), quantity(states)))
+}
+
 spec fn weight_in(parts: [Part], weights: Weights, element: Element) -> Int {
   if pooled_quantity(parts, element) > 0 { weights.of(element) } else { 0 }
 }

@@ -1,4 +1,6 @@
 // Decides which notes are repaired in which year.
+part plan_proofs
+
 import time
 import ./costs { Money }
 import ./forecast
@@ -47,6 +49,11 @@ fn due_at_start(notes: [Note], policy: Policy, first: time.Year) -> Map<Size, In
 
 // Returns a job for each part that's due this year, in the order in which they're tried.
 fn due_jobs(parts: [Part], policy: Policy, due_since: Map<Size, Int>, year: Int) -> List<Job> {
+  claim every job in result { is_called_for(job, parts, policy) }
+  claim every at, part in parts {
+    if is_due(part, policy) { has_job(result, at) }
+  }
+
   var jobs = List<Job>()
   for at, part in parts {
     prices = policy.prices.get(part.element) else continue
@@ -63,6 +70,13 @@ fn due_jobs(parts: [Part], policy: Policy, due_since: Map<Size, Int>, year: Int)
 
 // Tries the jobs in order. `money` is none if there's no limit.
 fn work(parts: [Part], jobs: [Job], money: Money?) -> Year {
+  claim is_worked(parts, result)
+  claim every job in result.repairs { jobs.has(job) }
+  claim if money is some(limit) { cost(result.repairs) <= limit }
+  claim every job in jobs {
+    result.repairs.has(job) or money is some(limit) and cost(result.repairs) + job.cost > limit
+  }
+
   var year = Year { parts, repairs: [], waiting: [] }, spent: Money = 0
   for job in jobs {
     if money is some(limit) and spent + job.cost > limit {
@@ -87,12 +101,51 @@ pub fn run(
   budget: Budget?,
 ) -> List<Year> {
   require first <= last, notes.all(note => note.entered.year <= first)
+  claim succeeds
+    == (notes.all(note => policy.tables.has(note.entry.element))
+      and notes.any(note => policy.prices.has(note.entry.element)))
+  claim if succeeds { result.size == last - first + 1 }
+  claim if succeeds { result.all(year => has_totals_of(year.parts, notes)) }
+  claim if succeeds and budget is some(yearly) {
+    every ahead in 0..result.size { spending(result[..ahead + 1]) <= yearly * (ahead + 1) }
+  }
+
+  claim if succeeds {
+    start = forecast.run(notes, policy.tables, first, first)[0].parts
+    every ahead, year in result {
+      is_planned(
+        before_work(start, result, policy, ahead),
+        year,
+        policy,
+        budget is not none,
+        unspent(result[..ahead + 1], budget),
+      )
+    }
+  }
 
   var parts = forecast.run(notes, policy.tables, first, first)[0].parts
+  spec start = parts
   if not notes.any(note => policy.prices.has(note.entry.element)) { fail NoCost {} }
 
   var years = List<Year>(), due_since = due_at_start(notes, policy, first), spent: Money = 0
   for ahead in 0..last - first + 1 {
+    invariant years.size == ahead and spent == spending(years)
+    invariant parts == before_work(start, years, policy, ahead)
+    invariant has_totals_of(parts, notes) and years.all(year => has_totals_of(year.parts, notes))
+    invariant if budget is some(yearly) {
+      every done in 0..ahead { spending(years[..done + 1]) <= yearly * (done + 1) }
+    }
+
+    invariant every done, year in years {
+      is_planned(
+        before_work(start, years, policy, done),
+        year,
+        policy,
+        budget is not none,
+        unspent(years[..done + 1], budget),
+      )
+    }
+
     money: Money? = if budget is some(yearly) { i128(yearly) * (ahead + 1) - spent } else { none }
     year = work(parts, due_jobs(parts, policy, due_since, first + ahead), money)
     spent += year.cost()
