@@ -57,7 +57,7 @@ spec fn worn(yearly: Table, start: States, years: Int) -> States {
 }
 
 // Whether this is the note in that calendar year. Only the note and its table have a say.
-spec fn is_in_year(part: Part, note: Note, tables: Map<Element, Table>, year: Int) -> Bool {
+pub spec fn is_in_year(part: Part, note: Note, tables: Map<Element, Table>, year: Int) -> Bool {
   part.element == note.entry.element
     and tables.get(part.element) is some(yearly)
     and part.states == worn(yearly, States.of(note.entry), year - note.entered.year)
@@ -178,4 +178,15 @@ pub proof fn index_never_rises(
 
   years = run(notes, tables, first, last)
   health.wear_never_raises_the_index(years[ahead - 1].parts, years[ahead].parts, weights)
+}
+
+// So a note that's below its trigger stays below it.
+pub proof fn health_never_rises(years: [Year], part: Size, sooner: Size, later: Size) {
+  require sooner <= later < years.size, years.all(year => part < year.parts.size)
+  require every at in 1..years.size { health.have_worn(years[at - 1].parts, years[at].parts) }
+  claim states.has_worn(years[sooner].parts[part].states, years[later].parts[part].states)
+  claim health.tenths(years[later].parts[part].states)
+    <= health.tenths(years[sooner].parts[part].states)
+
+  if later > sooner { health_never_rises(years, part, sooner, later - 1) }
 }

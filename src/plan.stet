@@ -123,6 +123,42 @@ pub fn run(
     }
   }
 
+  claim if succeeds {
+    every ahead, year in result {
+      leaves_only_the_unaffordable(
+        year,
+        policy,
+        budget is not none,
+        unspent(result[..ahead + 1], budget),
+      )
+    }
+  }
+
+  claim if succeeds {
+    every ahead in 1..result.size {
+      if result[ahead].repairs.is_empty() {
+        health.have_worn(result[ahead - 1].parts, result[ahead].parts)
+      }
+    }
+  }
+
+  // Until its first repair, a note is as a forecast has it.
+  claim if succeeds {
+    start = forecast.run(notes, policy.tables, first, first)[0].parts
+    every ahead in 0..result.size {
+      every at, note in notes {
+        if is_left_alone(result[..ahead], at) {
+          forecast.is_in_year(
+            before_work(start, result, policy, ahead)[at],
+            note,
+            policy.tables,
+            first + ahead,
+          )
+        }
+      }
+    }
+  }
+
   var parts = forecast.run(notes, policy.tables, first, first)[0].parts
   spec start = parts
   if not notes.any(note => policy.prices.has(note.entry.element)) { fail NoCost {} }
@@ -146,12 +182,49 @@ pub fn run(
       )
     }
 
+    invariant if ahead > 0 { health.have_worn(years[ahead - 1].parts, parts) }
+    invariant every done in 1..ahead {
+      if years[done].repairs.is_empty() {
+        health.have_worn(years[done - 1].parts, years[done].parts)
+      }
+    }
+
+    invariant every done in 0..=ahead {
+      every at, note in notes {
+        if is_left_alone(years[..done], at) {
+          forecast.is_in_year(
+            before_work(start, years, policy, done)[at],
+            note,
+            policy.tables,
+            first + done,
+          )
+        }
+      }
+    }
+
     money: Money? = if budget is some(yearly) { i128(yearly) * (ahead + 1) - spent } else { none }
     year = work(parts, due_jobs(parts, policy, due_since, first + ahead), money)
     spent += year.cost()
     due_since = Map.of(year.waiting, job => (job.note, job.due))
     parts = forecast.next_year(forecast.Year { parts: year.parts }, policy.tables).parts
     years.push(year)
+  }
+
+  prove every ahead in 0..years.size {
+    leaves_only_the_unaffordable(
+      years[ahead],
+      policy,
+      budget is not none,
+      unspent(years[..ahead + 1], budget),
+    )
+  } by {
+    planning_leaves_only_the_unaffordable(
+      before_work(start, years, policy, ahead),
+      years[ahead],
+      policy,
+      budget is not none,
+      unspent(years[..ahead + 1], budget),
+    )
   }
 
   years

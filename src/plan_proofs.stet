@@ -85,3 +85,123 @@ spec fn has_totals_of(parts: [Part], notes: [Note]) -> Bool {
         == note.entry.total.units * 10_000_000_000
   }
 }
+
+// Whether each note that's still due after the year's work costs more than what's left.
+spec fn leaves_only_the_unaffordable(
+  year: Year,
+  policy: Policy,
+  has_limit: Bool,
+  left: Int,
+) -> Bool {
+  every part in year.parts {
+    if is_due(part, policy) { has_limit and price(part, policy) > left }
+  }
+}
+
+proof fn what_is_good_is_not_due(before: Part, after: Part, policy: Policy) {
+  require is_made_good(before, after)
+  claim not is_due(after, policy)
+}
+
+proof fn planning_leaves_only_the_unaffordable(
+  before: [Part],
+  year: Year,
+  policy: Policy,
+  has_limit: Bool,
+  left: Int,
+) {
+  require is_planned(before, year, policy, has_limit, left)
+  claim leaves_only_the_unaffordable(year, policy, has_limit, left)
+
+  prove every at in 0..before.size {
+    if has_job(year.repairs, at) { not is_due(year.parts[at], policy) }
+  } by {
+    what_is_good_is_not_due(before[at], year.parts[at], policy)
+  }
+}
+
+// Whether this note is repaired in none of these years.
+spec fn is_left_alone(years: [Year], note: Int) -> Bool {
+  every year in years { not has_job(year.repairs, note) }
+}
+
+// Whether there can be a plan for these notes.
+spec fn can_plan(notes: [Note], policy: Policy, first: Int) -> Bool {
+  notes.all(note => note.entered.year <= first and policy.tables.has(note.entry.element))
+    and notes.any(note => policy.prices.has(note.entry.element))
+}
+
+pub proof fn index_rises_only_with_a_repair(
+  notes: [Note],
+  policy: Policy,
+  first: time.Year,
+  last: Int,
+  budget: Budget?,
+  ahead: Int,
+) {
+  require 1 <= ahead <= last - first, can_plan(notes, policy, first)
+  claim {
+    years = run(notes, policy, first, last, budget)
+    if years[ahead].repairs.is_empty()
+        and health.index(years[ahead - 1].parts, policy.weights) is some(earlier) {
+      health.index(years[ahead].parts, policy.weights) is some(later) and later <= earlier
+    }
+  }
+
+  years = run(notes, policy, first, last, budget)
+  if years[ahead].repairs.is_empty() {
+    health.wear_never_raises_the_index(years[ahead - 1].parts, years[ahead].parts, policy.weights)
+  }
+}
+
+// With no limit, a note with a cost is first repaired in the repair year that its own forecast
+// gives, or in the plan's first year if that's later. If the forecast gives none, it's never
+// repaired.
+pub proof fn first_repair_is_on_time(
+  notes: [Note],
+  policy: Policy,
+  first: time.Year,
+  last: Int,
+  at: Size,
+) {
+  require first <= last, at < notes.size, can_plan(notes, policy, first)
+  require policy.prices.has(notes[at].entry.element)
+
+  spec note = notes[at]
+  spec trigger = policy.trigger_for(note.entry.element)
+  claim if run(notes, policy, first, last, none) returns years
+      and forecast.run(notes, policy.tables, first, first) returns _
+      and forecast.run([note], policy.tables, note.entered.year, last) returns own_years
+      and forecast.years_until_repair(own_years, 0, trigger) returns repair_age {
+    match repair_age {
+      some(age) => {
+        ahead = max(note.entered.year + age - first, 0)
+        is_left_alone(years[..ahead], at) and has_job(years[ahead].repairs, at)
+      }
+      none => is_left_alone(years, at)
+    }
+  }
+
+  if run(notes, policy, first, last, none) returns years
+      and forecast.run(notes, policy.tables, first, first) returns unrepaired
+      and forecast.run([note], policy.tables, note.entered.year, last) returns own_years
+      and forecast.years_until_repair(own_years, 0, trigger) returns repair_age {
+    start = unrepaired[0].parts
+    if years.find_where(year => has_job(year.repairs, at)) is some(ahead) {
+      prove is_left_alone(years[..ahead], at)
+      prove before_work(start, years, policy, ahead)[at]
+        == own_years[first + ahead - note.entered.year].parts[0]
+      prove is_due(before_work(start, years, policy, ahead)[at], policy)
+      prove repair_age is some(age) and note.entered.year + age <= first + ahead
+    }
+
+    if repair_age is some(age) {
+      ahead = max(note.entered.year + age - first, 0)
+      forecast.health_never_rises(own_years, 0, age, first + ahead - note.entered.year)
+      prove is_left_alone(years[..ahead], at)
+      prove before_work(start, years, policy, ahead)[at]
+        == own_years[first + ahead - note.entered.year].parts[0]
+      prove is_due(before_work(start, years, policy, ahead)[at], policy)
+    }
+  }
+}
