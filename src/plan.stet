@@ -168,6 +168,8 @@ pub fn run(
     invariant years.size == ahead and spent == spending(years)
     invariant parts == before_work(start, years, policy, ahead)
     invariant has_totals_of(parts, notes) and years.all(year => has_totals_of(year.parts, notes))
+
+    // The prover can find this one, but it's why the money below is never negative.
     invariant if budget is some(yearly) {
       every done in 0..ahead { spending(years[..done + 1]) <= yearly * (done + 1) }
     }
@@ -183,11 +185,6 @@ pub fn run(
     }
 
     invariant if ahead > 0 { health.have_worn(years[ahead - 1].parts, parts) }
-    invariant every done in 1..ahead {
-      if years[done].repairs.is_empty() {
-        health.have_worn(years[done - 1].parts, years[done].parts)
-      }
-    }
 
     invariant every done in 0..=ahead {
       every at, note in notes {

@@ -98,11 +98,6 @@ spec fn leaves_only_the_unaffordable(
   }
 }
 
-proof fn what_is_good_is_not_due(before: Part, after: Part, policy: Policy) {
-  require is_made_good(before, after)
-  claim not is_due(after, policy)
-}
-
 proof fn planning_leaves_only_the_unaffordable(
   before: [Part],
   year: Year,
@@ -112,12 +107,6 @@ proof fn planning_leaves_only_the_unaffordable(
 ) {
   require is_planned(before, year, policy, has_limit, left)
   claim leaves_only_the_unaffordable(year, policy, has_limit, left)
-
-  prove every at in 0..before.size {
-    if has_job(year.repairs, at) { not is_due(year.parts[at], policy) }
-  } by {
-    what_is_good_is_not_due(before[at], year.parts[at], policy)
-  }
 }
 
 // Whether this note is repaired in none of these years.
