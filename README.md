@@ -93,8 +93,16 @@ nothing, and a forecast still assumes no repairs. This is the sample bridge, ent
 - An element's total over several spans is the sum of those spans, state by state. The four figures that
   are rounded for printing add up to the total, and each is less than 0.01 from its quantity.
 - The health index is from 0 to 100, and never rises from one forecast year to the next.
-- The repair year that's found is the first in which the deck's health is below the trigger. That the search
-  starts in the note's own year is only tested.
+- The repair year that's found is the first in which the note's health is below the trigger. That the search
+  starts in the note's own year, and is given the element's own trigger, is only tested.
+- By the end of any year, a plan has spent no more than its budgets so far, and every note that's still due
+  costs more than the money that's left. With no limit, none is still due.
+- A plan repairs only notes that are due, and makes each wholly good. A repair costs that year's quantities,
+  which are kept to a trillionth of a unit, times their prices, rounded once with a half going up. The order
+  in which notes are tried, the Due and Health that are shown, and the list of waiting notes are only tested.
+- In a plan, every note keeps its total exactly, and the index rises only in a year with a repair.
+- With no limit, a note with a cost is first repaired in its repair year, or in the plan's first year if
+  that's later. If it has no repair year by the plan's end, it isn't repaired.
 - A span never has two notes on one element. Recording or removing a note keeps the notes on every other
   element and span, and adds no other. This takes span names as they're spelled, so that "North" and
   "north", or "1" and "01", are one span is only tested.
@@ -112,6 +120,9 @@ program.
 - On generated bridges and owners' files, with notes of different ages, the printed rollup and both kinds
   of forecast match a floating-point Markov chain and a plain formula for the index: quantities to within
   0.01, and health to the nearest tenth. The repair year agrees with the health that's printed.
+- On small generated bridges, with and without a budget, a plan's printed repairs, total and waiting notes
+  match an exact model, and its indexes match to the nearest tenth. A plan starts in the run's year, and
+  leaves the saved sessions and the forecast as they were.
 - As other notes come and go over the years, a deck's printed quantities and repair year stay the same.
 - The default importance, trigger and horizon, that every report uses the owner's settings, and that
   reports say when notes were carried over or aged.
@@ -123,7 +134,7 @@ program.
 - Element search, the line editor and the menu. After each space, an entry is red exactly if its
   quantities can no longer come out right.
 - A 200-span viaduct with the largest quantities is forecast for 1000 years, also from notes that are 2020
-  years old.
+  years old. It's planned for as long at the highest prices, with every note repaired in every year.
 
 ## What's checked as it runs
 A saved session is checked whenever it's read: each entry, one note on each element of a span, that no note
