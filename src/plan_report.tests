@@ -1,6 +1,5 @@
 // These tests type in a generated bridge and owner's file, and compare the printed plan with a
 // model of the owner's rules, which shares no code with the program.
-import arrays
 import time { Date }
 import ./commands
 import ./entries { Amount }
@@ -123,12 +122,15 @@ fn Owner.members(self, typing: [Typed]) -> List<Member> {
   var last = Map<(Span, Kind), Member>()
   for typed in typing {
     terms = @terms[Int(typed.kind)]
+    var now: [i128; 4] = [0; 4]
+    for state, amount in typed.amounts() { now[state] = amount * unit }
+
     var member = Member {
       span: typed.span,
       kind: typed.kind,
       terms,
       trigger: 1000 - (terms.margin else @margin),
-      now: arrays.map(typed.amounts(), amount => amount * unit),
+      now,
     }
 
     member.inspect(first - typed.age)
