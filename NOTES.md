@@ -23,12 +23,18 @@ None.
 13. With no limit, a note with a cost is first repaired in its repair year, or in the plan's first year if
     that's later.
 14. A plan saves nothing, and changes no forecast.
+15. With a total that the element may have, any four percentages that make 100 are accepted.
+16. A state that's given as 0% gets nothing.
 
 ## Other rules
 - The elements are a built-in list of AASHTO deck, girder, joint, bearing and railing codes. Entering one
   again on a span replaces its note there, and shows what it was.
-- Quantities have at most two decimals, and are never rounded on entry. A forecast gives expected values,
-  so it may show a fraction of a bearing.
+- Quantities have at most two decimals, and one that's typed is never rounded. A forecast gives expected
+  values, so it may show a fraction of a bearing.
+- With percentages, each state's share is rounded down to a hundredth or a whole bearing. What's left goes,
+  one each, to the states that lost the most. In a tie it goes to the worse state, so as not to hide damage.
+- The number before a `%` is read as a quantity is, so `12.500%` is 12.5% and `1e1%` is refused. Any quantity
+  that's zero, such as `0.0`, may stand for 0%.
 - Letters stand for an element only if they fit just one. Names that have the letters unbroken are tried first.
   A word with a digit has to be a whole code, for Tab too. `find` matches parts of codes.
 - Span names ignore case, the kind of space, invisible characters and a whole number's leading zeros. If a
@@ -42,8 +48,10 @@ None.
   removed, it takes entries for as long as it stays chosen.
 - In piped input and the owner's file, CR, LF and CR LF each end one line, also for line numbers.
 - In piped input, a line that can't be read leaves no span chosen, in case it was meant to change the span.
-  An element with five quantities that fail the entry's check does keep the span.
-- At the prompt, a total or a state that can never be accepted is red by the space after it.
+  An element with five numbers that fail the entry's check does keep the span, as with `110%` or a mix of
+  percentages and quantities. `99.995%`, or a total with a `%`, can't be read.
+- At the prompt, a total or a state that can never be accepted is red by the space after it. Until then
+  a state isn't red if a `%` after it would do, as with the 50 in `elast 8 50`.
 - At a terminal, a paste stops at the first line that can't be done, or whose menu is closed with no choice.
 - A session is a day on which the notes changed, in local time. Only the latest can be changed, an earlier
   `--date` shows the notes as they stood then, and a future date is refused. A run that goes on past
