@@ -27,7 +27,14 @@ pub type Entry {
 // Reading an entry from a file tests the claims above.
 pub Entry is Json
 
-pub type Slip = negative | too_large | no_total | not_whole | wrong_sum(sum: Amount, total: Amount)
+pub type Slip =
+  | negative
+  | too_large
+  | no_total
+  | not_whole
+  | wrong_sum(sum: Amount, total: Amount)
+  | percentage_out_of_range
+  | wrong_percentages(sum: Amount)
 
 pub Slip is Shown {
   fn text(self) -> Text {
@@ -36,12 +43,17 @@ pub Slip is Shown {
       :too_large => "a quantity can't be more than {short(max_quantity).with_commas()}"
       :no_total => "the total must be more than 0"
       :not_whole => "this element is counted, so its quantities must be whole numbers"
-      :wrong_sum(sum, total) => {
-        side = if sum < total { "short of" } else { "over" }
-        "the states sum to {short(sum)}, which is {short((sum - total).abs())} {side} the total {short(total)}"
-      }
+      :wrong_sum(sum, total) =>
+        "the states sum to {short(sum)}, which is {gap(sum, total)} the total {short(total)}"
+      :percentage_out_of_range => "percentages are from 0 to 100"
+      :wrong_percentages(sum) => "the percentages sum to {short(sum)}, which is {gap(sum, 100)} 100"
     }
   }
+}
+
+fn gap(sum: Amount, wanted: Amount) -> Text {
+  side = if sum < wanted { "short of" } else { "over" }
+  "{short((sum - wanted).abs())} {side}"
 }
 
 pub fn read_amount(word: Str) -> Amount? {
