@@ -1,9 +1,10 @@
 // Turns a typed line into a command.
 import time { Date }
 import ./elements { Element }
-import ./entries { Amount, Entry, Figures }
+import ./entries { Amount, Entry, Figures, Slip }
 import ./forecast { Horizon }
 import ./notes
+import ./percentages
 import ./plan { Budget }
 
 pub type Command =
@@ -29,7 +30,7 @@ pub NotUnderstood is Shown {
 }
 
 // A command that was recognized, but has a mistake in it.
-pub type Mistake = usage(Text) | not_a_quantity(Text) | unprintable_name
+pub type Mistake = usage(Text) | not_a_quantity(Text) | not_a_percentage(Text) | unprintable_name
 
 pub Mistake is Shown {
   fn text(self) -> Text {
@@ -38,6 +39,8 @@ pub Mistake is Shown {
       :unprintable_name => "a span's name must be printable UTF-8"
       :not_a_quantity(word) =>
         "'{word}' isn't a quantity, which is a number with at most two decimals"
+      :not_a_percentage(word) =>
+        "'{word}' isn't a percentage; percentages are like 12.5%, with at most two decimals"
     }
   }
 }
@@ -52,6 +55,8 @@ pub const help = """
     span              list the spans, to choose another
     {entry_form}
                       enter an element, by its code or a few letters
+    ELEMENT TOTAL GOOD% FAIR% POOR% SEVERE%
+                      enter it in percentages, as in 12 320 70% 25% 5% 0%
     remove ELEMENT    remove an element from the span
     find LETTERS      look up element codes
     rollup            total each span and the whole bridge
@@ -69,9 +74,33 @@ fn parse_amount(word: Str) -> Amount {
   entries.read_amount(word) else fail Mistake.not_a_quantity(word)
 }
 
+fn parse_percentage(word: Str) -> Amount {
+  entries.read_amount(word.trim_suffix("%")) else fail Mistake.not_a_percentage(word)
+}
+
+// A slip says that the whole line could be read, so a mix is looked for only after that.
+fn parse_percentages(states: [Str; 4]) -> [Amount; 4] {
+  given = [
+    parse_percentage(states[0]),
+    parse_percentage(states[1]),
+    parse_percentage(states[2]),
+    parse_percentage(states[3]),
+  ]
+  for at, word in states {
+    if given[at] != 0 and not word.ends_with("%") { fail Slip.mixed }
+  }
+
+  given
+}
+
 fn parse_entry(words: [Str]) -> Entry {
   [name, total, good, fair, poor, severe] = words else fail Mistake.usage(entry_form)
   element = elements.identify(name)
+  states = [good, fair, poor, severe]
+  if states.any(word => word.has('%')) {
+    return percentages.check(element, parse_amount(total), parse_percentages(states))
+  }
+
   entries.check(element, Figures {
     total: parse_amount(total),
     good: parse_amount(good),
@@ -92,7 +121,7 @@ fn looks_like_entry(words: [Str]) -> Bool {
   [first, ..] = words else return false
   if elements.named(first) is not none { return true }
 
-  numbers = words.count(word => word.to_float() is not none)
+  numbers = words.count(word => word.trim_suffix("%").to_float() is not none)
   numbers >= 5 or numbers >= 3 and (first.to_int() is not none or means_one_element(first))
 }
 

@@ -27,6 +27,43 @@ test "a quantity is never rounded or guessed at" {
     == "'{word}' isn't a quantity, which is a number with at most two decimals"
 }
 
+test "percentages make the same entry as the quantities that they come to" {
+  expect parse("12 320 70% 25% 5% {each("0%", "0", "0.0")}") == parse("12 320 224 80 16 0")
+  expect parse("elast 8 50% 25% 12.500% 12.5%") == parse("310 8 4 2 1 1")
+  expect parse("330 60.5 0 0 0 100%") == parse("330 60.5 0 0 0 60.5")
+  expect help.contains("\nELEMENT TOTAL GOOD% FAIR% POOR% SEVERE%\n")
+}
+
+test "percentages don't mix with any quantity but 0" {
+  expect refusal("12 100 {each("70% 30 0 0", "70 30% 0% 0%", "100 0 0 0%", "100% 0 0 0.01")}")
+    == "give all four states as percentages, or none; only a 0 may go without its %"
+}
+
+test "a percentage is never rounded or guessed at" {
+  word = each("%", "5%%", "%5", "5%5", "0.005%", "1e1%", "1O%", "1,5%", "-%", "x")
+  expect refusal("12 10 95% {word} 0 0")
+    == "'{word}' isn't a percentage; percentages are like 12.5%, with at most two decimals"
+}
+
+test "each slip in an entry of percentages has its own message" {
+  expect refusal("12 100% 70% 30% 0% 0%").starts_with("'100%' isn't a quantity")
+  expect refusal("12 100 100.01% 0 0 0") == "percentages are from 0 to 100"
+  expect refusal("12 100 0% 0 0 0") == "the percentages sum to 0, which is 100 short of 100"
+  expect refusal(each("elast 8 70% 30%", "elast 70% 25% 5% 0%", "12 9 70 % 30% 0 0"))
+    == "expected ELEMENT TOTAL GOOD FAIR POOR SEVERE"
+}
+
+test "any element's percentages can be typed" (element: Element, total: u16, cuts: [u16; 3]) {
+  ends = [0] + cuts.map(cut => Int(cut) % 10_001).sorted() + [10_000]
+  given = List.filled_by(4, at => Amount.units(ends[at + 1] - ends[at]))
+  amount = Amount.units((Int(total) + 1) * if element.group == :bearing { 100 } else { 1 })
+  zero = each("0", "0%")
+  words = given.map(share => if share == 0 { Text(zero) } else { "{entries.short(share)}%" })
+
+  expect parse("{each("{element.code}", element.title())} {amount} {words.join(" ")}")
+    == :enter(percentages.check(element, amount, [given[0], given[1], given[2], given[3]]))
+}
+
 test "a command may be in either case, and a span's name keeps its own" {
   expect parse("Span North  End") == :span("North End")
   expect parse("ROLLUP") == :rollup(none)

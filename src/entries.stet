@@ -33,6 +33,7 @@ pub type Slip =
   | no_total
   | not_whole
   | wrong_sum(sum: Amount, total: Amount)
+  | mixed
   | percentage_out_of_range
   | wrong_percentages(sum: Amount)
 
@@ -45,6 +46,7 @@ pub Slip is Shown {
       :not_whole => "this element is counted, so its quantities must be whole numbers"
       :wrong_sum(sum, total) =>
         "the states sum to {short(sum)}, which is {gap(sum, total)} the total {short(total)}"
+      :mixed => "give all four states as percentages, or none; only a 0 may go without its %"
       :percentage_out_of_range => "percentages are from 0 to 100"
       :wrong_percentages(sum) => "the percentages sum to {short(sum)}, which is {gap(sum, 100)} 100"
     }
