@@ -1478,6 +1478,27 @@ test "at a terminal, a fraction of a bearing is red by the next space" with scen
   })
 }
 
+test "at a terminal, percentages are typed with no red, and recalled as quantities" with scenarios {
+  with_tool(() => {
+    app = start_command(first_day, has_terminal: true)
+    press(app, "span 1\r", "span 1>")
+    line = "elast 8 50% 12.5% 37.5% 0"
+    for end in 1..=line.size {
+      press(app, line[end - 1..end], "span 1> " + line[..end].trim())
+    }
+
+    expect not has_red(app)
+    expect app.terminal_output().contains("32m")
+    press(app, "\r", "8 each: good 4, fair 1, poor 3, severe 0")
+
+    press(app, "12 320 70% 20% 5% 0\r", "the percentages sum to 95, which is 5 short of 100")
+    press(app, "\u{7f}5%\r", "320 m2: good 224, fair 64, poor 16, severe 16")
+    press(app, "span 2\r", "span 2>")
+    press(app, "span 1\r", "  310 elastomeric-bearing")
+    press(app, "\u{1b}[A", "span 1> 12 320 224 64 16 16")
+  })
+}
+
 test "at a terminal, a span that can't be read doesn't leave the one before chosen" with scenarios {
   with_tool(() => {
     _ = answer(two_spans)

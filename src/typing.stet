@@ -25,8 +25,15 @@ pub fn validate(text: Str) -> ui.Validation {
 
 type Verdict = undecided | adds_up | has_slip
 
-// Judges an entry that may be only partly typed, by taking its missing states as 0.
 fn judge(line: Str) -> Verdict {
+  verdict = judge_words(line)
+
+  // The last word may be a percentage whose % is still to come.
+  if verdict == :has_slip and judge_words(line + "%") != :has_slip { :undecided } else { verdict }
+}
+
+// Judges an entry that may be only partly typed, by taking its missing states as 0.
+fn judge_words(line: Str) -> Verdict {
   missing = 6 - line.words().count()
 
   // A total is judged only once it's ended, since 0 may be the start of 0.5.
@@ -38,8 +45,9 @@ fn judge(line: Str) -> Verdict {
       // A short sum can hide another slip, so try it with the rest in the next state.
       Slip(:wrong_sum(sum, total)) if sum < total and missing > 0 => {
         finished = "{line} {short(total - sum)}" + " 0".repeat(missing - 1)
-        if judge(finished) == :adds_up { :undecided } else { :has_slip }
+        if judge_words(finished) == :adds_up { :undecided } else { :has_slip }
       }
+      Slip(:wrong_percentages(sum)) if sum < 100 and missing > 0 => :undecided
       Slip(_) | Mistake(:not_a_quantity(_)) => :has_slip
 
       // Two words may be a whole command, such as years 5.

@@ -39,9 +39,53 @@ test "after each space, an entry is marked exactly if nothing more could make it
   }
 }
 
+test "percentages are marked as soon as they can't come out right" {
+  expect judge(each("12 9 70%", "12 9 70% 30% ", "12 9 0 0% 0 ", "310 8 12.5% ")) == :undecided
+  expect judge(each("12 9 101%", "12 9 70% 31", "12 9 70% 30 ", "12 9 5 5%", "12 9 70% 20% 5% 0"))
+    == :has_slip
+  expect judge(each("12 9% ", "12 9 0.005%", "12 9 70 %", "12 9 70%%", "310 7.5 70%")) == :has_slip
+  expect judge(each("12 9 70% 25% 5% 0", "elast 8 50% 25% 12.5% 12.5%")) == :adds_up
+}
+
+test "a number isn't marked while a % after it would do" {
+  expect judge(each("12 9 10", "elast 8 50", "310 8 6.5", "12 9 70% 2", "12 9 70% 0 0 30"))
+    == :undecided
+  expect judge(each("12 9 101", "12 9 1 10", "310 8.5 50", "12 9 9.999")) == :has_slip
+}
+
+// In eighths of 100%, so that they often come to just under or over it.
+type Eighths = Int where -1 <= it <= 9
+data TypedState { eighths: Eighths, has_sign: Bool }
+type TypedStates = List<TypedState> where 1 <= it.size <= 4
+
+test "after each space, percentages are red exactly if nothing more could make them right" (
+  element: elements.Element,
+  total: Halves,
+  states: TypedStates,
+) {
+  for count in 1..=states.size {
+    typed = states[..count]
+    if not typed.any(state => state.has_sign) { continue }
+
+    words = typed.map(state => {
+      "{entries.Amount.units(state.eighths * 1250)}{if state.has_sign { "%" } else { "" }} "
+    })
+
+    line = "{element.code} {entries.Amount.units(total * 50)} " + words.join("")
+
+    rest = 8 - typed.sum(state => Int(state.eighths))
+    can_be_right = total > 0
+      and (element.group != :bearing or total % 2 == 0)
+      and typed.all(state => state.eighths == 0 or state.eighths > 0 and state.has_sign)
+      and if count == 4 { rest == 0 } else { rest >= 0 }
+    expect judge(line)
+      == if not can_be_right { :has_slip } else if count == 4 { :adds_up } else { :undecided }
+  }
+}
+
 test "a slip is red, a sound entry green, and an unfinished one plain" {
-  expect highlight("12 9 10").map(range => (range.start, range.end, range.style.color))
-    == [(0, 7, :red)]
+  expect highlight("12 9 10 ").map(range => (range.start, range.end, range.style.color))
+    == [(0, 8, :red)]
   expect highlight("12 9 9 0 0 0").map(range => range.style.color) == [:green]
   expect highlight(each("12 9 9 0 0", "12 9 8 0 0")).is_empty()
 }
