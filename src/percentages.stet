@@ -2,8 +2,44 @@
 import ./elements { Element }
 import ./entries { Amount, Entry, Figures, Slip }
 
+// The least that a quantity of this element can change by, in hundredths.
+spec fn step(element: Element) -> Int {
+  if element.group == :bearing { 100 } else { 1 }
+}
+
+spec fn is_sound(element: Element, total: Amount, percentages: [Amount; 4]) -> Bool {
+  0 < total <= 1_000_000_000
+    and total.units % step(element) == 0
+    and percentages[0].units + percentages[1].units + percentages[2].units + percentages[3].units
+      == 10_000
+    and every percentage in percentages { percentage >= 0 }
+}
+
+// Whether a quantity is less than a hundredth, or one bearing, from its exact share of the total.
+spec fn is_share(quantity: Amount, element: Element, total: Amount, percentage: Amount) -> Bool {
+  -10_000 * step(element)
+    < quantity.units * 10_000 - total.units * percentage.units
+    < 10_000 * step(element)
+}
+
 // The percentages are from good to severe, as they were typed.
 pub fn check(element: Element, total: Amount, percentages: [Amount; 4]) -> Entry {
+  claim never panics
+  claim succeeds == is_sound(element, total, percentages)
+  claim if succeeds { result.element == element and result.total == total }
+  claim if succeeds {
+    every at, quantity in [result.good, result.fair, result.poor, result.severe] {
+      is_share(quantity, element, total, percentages[at])
+    }
+  }
+
+  // Rounding never makes up a state that the inspector didn't see.
+  claim if succeeds {
+    every at, quantity in [result.good, result.fair, result.poor, result.severe] {
+      if percentages[at] == 0 { quantity == 0 }
+    }
+  }
+
   // The element may have this total if all of it could be good.
   _ = entries.check(element, Figures { total, good: total, fair: 0, poor: 0, severe: 0 })
   if not percentages.all(each => 0 <= each <= 100) { fail Slip.percentage_out_of_range }
