@@ -21,6 +21,11 @@ done > notes
 "$PROGRAM" viaduct --date 2020-01-01 < notes > entered
 [ "$(grep -c 'good 999999997' entered)" = 1000 ]
 
+# The same viaduct can be entered in percentages.
+sed 's/999999997 1 1 1/99.97% 0.01% 0.01% 0.01%/' notes |
+  "$PROGRAM" judged --date 2020-01-01 > entered
+[ "$(grep -c 'good 999700000, fair 100000, poor 100000, severe 100000$' entered)" = 1000 ]
+
 printf 'rollup\nhistory\nyears 1000\nforecast\nspan 200\nforecast 12\n' |
   "$PROGRAM" viaduct --owner owner.txt > out
 grep -q '^Whole bridge: health index 100.0$' out
