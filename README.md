@@ -22,6 +22,13 @@ severe quantities. `help` lists the other commands.
     span 3> elast 8 6 1 0 0
             the states sum to 7, which is 1 short of the total 8
 
+The four states may instead be percentages of the total, which must make exactly 100. Each is from 0 to
+100, with at most two decimals and the `%` straight after it. A plain 0 may stand for 0%, but no other
+quantity mixes with them. They're turned into hundredths or whole bearings, and only those are saved.
+
+    span 3> 12 320 70% 25% 5% 0%
+    Span 3: 12 concrete-deck, 320 m2: good 224, fair 80, poor 16, severe 0
+
 A line turns red as soon as it can't add up, and stays in the editor until it does. Tab finds an element
 from a few letters, Up recalls the span's saved notes, and `span` alone opens a menu of spans. A comment
 begins with `#` and goes on a line of its own, so `span 2 # north` is refused.
@@ -77,12 +84,16 @@ nothing, and a forecast still assumes no repairs. This is the sample bridge, ent
   1 m2 each of two other good decks score 66.7, and a bridge can score higher than any of its spans.
 - The default importance and trigger are guesses, for the owner to check. The owner should check the
   element codes too, against the AASHTO manual.
+- A small percentage of a few bearings can come to none, so `310 8 95% 0 0 5%` enters all 8 as good.
 - A point is always a decimal point, so `1.500` is 1.5.
 - If the output is closed early, as by `| head`, the run ends, and later lines aren't entered.
 
 ## What's proved
 - An entry's numbers are accepted exactly when the states are non-negative and sum to the total, the
   total is above 0 and at most a billion, and bearings are whole.
+- An entry's percentages are accepted exactly when none is negative, they make 100, and the element may have
+  that total. A state at 0% gets nothing. The quantities sum to the total, and each is less than a hundredth,
+  or one bearing, from its exact share. That no other split is nearer, and who gets a tie, are only tested.
 - A table's numbers are accepted exactly when each row's shares are non-negative, sum to 1000 and move
   nothing to a better state.
 - Each forecast year is the year before times that element's own table, to within three trillionths of a
@@ -132,7 +143,9 @@ program.
   reaches a span that's saved so, and adds none.
 - Piped input and the owner's file read the same with any mix of CR, LF and CR LF.
 - Element search, the line editor and the menu. After each space, an entry is red exactly if its
-  quantities can no longer come out right.
+  quantities or percentages can no longer come out right.
+- A mix of percentages and quantities is refused, and an entry in percentages is saved just as its
+  quantities would be.
 - A 200-span viaduct with the largest quantities is forecast for 1000 years, also from notes that are 2020
   years old. It's planned for as long at the highest prices, with every note repaired in every year.
 
