@@ -89,43 +89,50 @@ nothing, and a forecast still assumes no repairs. This is the sample bridge, ent
 - If the output is closed early, as by `| head`, the run ends, and later lines aren't entered.
 
 ## What's proved
-- An entry's numbers are accepted exactly when the states are non-negative and sum to the total, the
+The proofs cover the calculations and the order of saving. What's around them is only tested: reading lines
+and files into numbers, handing a calculation the right notes, years and owner's settings, and printing its
+results in the right rows. Nor do the proofs rule out an overflow, which would stop the program.
+
+Entries and tables:
+- An entry in quantities is accepted exactly when no state is negative, the states sum to the total, the
   total is above 0 and at most a billion, and bearings are whole.
-- An entry's percentages are accepted exactly when none is negative, they make 100, and the element may have
-  that total. A state at 0% gets nothing. The quantities sum to the total, and each is less than a hundredth,
-  or one bearing, from its exact share. That no other split is nearer, and who gets a tie, are only tested.
-- A table's numbers are accepted exactly when each row's shares are non-negative, sum to 1000 and move
-  nothing to a better state.
+- An entry in percentages is accepted exactly when none is negative, they make 100, and the element may have
+  that total. A state at 0% gets nothing.
+- Percentages become quantities that sum to the total. Each is less than a hundredth, or one bearing, from
+  its exact share. That it's the nearest split, and that a tie goes to the worse state, are only tested.
+- A table is accepted exactly when each row has no negative share, sums to 1000 and moves nothing to a
+  better state.
+
+Totals and forecasts:
+- An element's total over several spans is the sum of those spans, state by state.
+- The four states, as rounded for printing, add up to the total. Each is less than 0.01 from its quantity.
 - Each forecast year is the year before times that element's own table, to within three trillionths of a
   unit in each state. It keeps each element's total exactly, and moves none of it to a better state.
-- A note's quantities in a forecast year are the entered ones, worn by its own table once for each calendar
-  year since it was entered, with the same total. So no other note changes them, and nor does the year in
-  which the forecast starts.
-- An element's total over several spans is the sum of those spans, state by state. The four figures that
-  are rounded for printing add up to the total, and each is less than 0.01 from its quantity.
+- A note is worn once for each calendar year since it was entered. No other note changes its forecast
+  quantities, and nor does the year in which the forecast starts.
 - The health index is from 0 to 100, and never rises from one forecast year to the next.
-- The repair year that's found is the first in which the note's health is below the trigger. That the search
-  starts in the note's own year, and is given the element's own trigger, is only tested.
-- By the end of any year, a plan has spent no more than its budgets so far, and every note that's still due
-  costs more than the money that's left. With no limit, none is still due.
-- A plan repairs only notes that are due, and makes each wholly good. A repair costs that year's quantities,
-  which are kept to a trillionth of a unit, times their prices, rounded once with a half going up. The order
-  in which notes are tried, the Due and Health that are shown, and the list of waiting notes are only tested.
+- A note's repair year is the first in which its health, rounded to a tenth as it's printed, is below the
+  trigger.
+
+Plans:
+- By the end of any year, a plan has spent no more than its budgets so far. Every note that's still due
+  costs more than the money that's left, and with no limit, none is still due.
+- A plan repairs only notes that are due, and makes each wholly good.
+- A repair costs that year's quantities times their prices, rounded once, with a half going up. That a
+  repair is listed and paid for just once is only tested.
 - In a plan, every note keeps its total exactly, and the index rises only in a year with a repair.
 - With no limit, a note with a cost is first repaired in its repair year, or in the plan's first year if
   that's later. If it has no repair year by the plan's end, it isn't repaired.
-- A span never has two notes on one element. Recording or removing a note keeps the notes on every other
-  element and span, and adds no other. This takes span names as they're spelled, so that "North" and
-  "north", or "1" and "01", are one span is only tested.
-- An entry or a removal is confirmed only after its save has succeeded, and no file is written in any
-  other way. Before a save, the program has locked the folder, found no later session, and had no
-  error in recalling the notes. Finding the sessions in the folder, which one is recalled, holding the
-  lock, which file is written and what goes into it are only tested.
+- The order in which notes are tried, the Due and Health columns, and the list of waiting notes are only
+  tested. So with a budget, it isn't proved that the money goes to the most important notes first.
 
-The proofs stop at the calculations and the order of saving. Reading lines and files into numbers, passing
-the notes and the owner's settings to a calculation, and putting the results in the right rows of a report
-are only tested. The proofs also say nothing of a calculation that overflows, which would stop the
-program.
+Notes and saving:
+- A span never has two notes on one element. Entering or removing a note leaves all the others as they were.
+  That "North" and "north", or "1" and "01", are the same span is only tested.
+- An entry or a removal is confirmed only after a save has succeeded, and the program writes no other file.
+- Nothing is saved if a later session was found, or if the earlier notes couldn't be read.
+- That the right sessions are found, that the right notes go into the right file, and that two runs at once
+  take turns are only tested. So it isn't proved that a note is never lost.
 
 ## What's only tested
 - On generated bridges and owners' files, with notes of different ages, the printed rollup and both kinds
