@@ -10,6 +10,7 @@ import ./elements
 
 const first_day = "bridge --date 1999-05-04"
 const second_day = "bridge --date 2001-06-01"
+const recent_day = "bridge --date 2024-06-01"
 
 fn with_tool(scene: fn()) { scenarios.run(main, autostart: false, scene) }
 
@@ -1750,5 +1751,73 @@ test "whenever other notes come and go, a deck keeps its quantities and its repa
         expect repair_verdict(report) == repair_verdict(alone)
       }
     }
+  })
+}
+
+test "a second piped entry on one element is refused, and a later run can replace the first"
+    with scenarios {
+  with_tool(() => {
+    input = """
+        span 1
+        330 60 0 0 0 60
+        330 60 60 0 0 0
+        12 10 10 0 0 0
+        span 2
+        330 60 60 0 0 0
+        span 01
+        330 60 0 0 0 100%
+        history
+        """
+    expect run_command(recent_day, input: input) == CommandResult {
+      exit_code: 1,
+      stdout: """
+        Session of 2024-06-01, the first for this bridge.
+        Span 1 has no notes yet.
+        Span 1: 330 metal-railing, 60 m: good 0, fair 0, poor 0, severe 60
+        Span 2 has no notes yet.
+        Span 2: 330 metal-railing, 60 m: good 60, fair 0, poor 0, severe 0
+        Span 1
+          330 metal-railing, 60 m: good 0, fair 0, poor 0, severe 60
+        2024-06-01  health index 50.0, 2 notes, 2 entered that day
+
+        """,
+      stderr: """
+        rollup: line 3: 330 metal-railing was already entered on span 1; add the two together, or look for a missed span line
+        rollup: line 4: choose a span first, as in: span 1
+        rollup: line 8: 330 metal-railing was already entered on span 1; add the two together, or look for a missed span line
+
+        """,
+    }
+
+    later = """
+        span 1
+        330 120 60 0 0 60
+        remove 330
+        330 120 50 10 0 60
+        12 1000000000 99.99% 0 0 0.01%
+        quit
+        107 10 10 0 0 0
+        """
+    expect printed_on("2024-06-01", later) == """
+        Session of 2024-06-01, starting from 2 notes of 2024-06-01.
+        Span 1
+          330 metal-railing, 60 m: good 0, fair 0, poor 0, severe 60
+        Span 1: 330 metal-railing, 120 m: good 60, fair 0, poor 0, severe 60
+          was 60 m: good 0, fair 0, poor 0, severe 60
+        Span 1: removed 330 metal-railing
+        Span 1: 330 metal-railing, 120 m: good 50, fair 10, poor 0, severe 60
+        Span 1: 12 concrete-deck, 1000000000 m2: good 999900000, fair 0, poor 0, severe 100000
+
+        """
+  })
+}
+
+test "a span line that's missed in the sample notes overwrites nothing" with scenarios {
+  with_tool(() => {
+    _ = answer(sample_notes, "whole --date 1999-05-04")
+    outcome = run_command(first_day, input: sample_notes.replace("span 2", "# span 2"))
+    expect outcome.exit_code == 1
+    expect outcome.stderr.lines().size == 4
+    expect answer("span 1") == answer("span 1", "whole --date 1999-05-04")
   })
 }
