@@ -1821,3 +1821,80 @@ test "a span line that's missed in the sample notes overwrites nothing" with sce
     expect answer("span 1") == answer("span 1", "whole --date 1999-05-04")
   })
 }
+
+type NoteLine =
+  | choose(SpanName, is_capital: Bool)
+  | enter(is_deck: Bool, is_severe: Bool, is_by_name: Bool)
+  | remove(is_deck: Bool)
+
+type NoteLines = List<NoteLine> where it.size <= 10
+
+fn deck_or_railing(is_deck: Bool) -> elements.Element {
+  if is_deck { :concrete_deck } else { :metal_railing }
+}
+
+fn NoteLine.typed(self) -> Text {
+  match self {
+    :choose(span, is_capital) =>
+      "span {if is_capital { span.name.upper_ascii() } else { span.name }}"
+    :enter(is_deck, is_severe, is_by_name) => {
+      element = deck_or_railing(is_deck)
+      word = if is_by_name { element.title() } else { "{element.code}" }
+      "{word} 9 {if is_severe { "0 0 0 100%" } else { "9 0 0 0" }}"
+    }
+    :remove(is_deck) => "remove {deck_or_railing(is_deck).code}"
+  }
+}
+
+fn refused_lines(outcome: CommandResult) -> List<Int> {
+  outcome.stderr.lines().map(line => {
+    line.trim_prefix("rollup: line ").cut(':').0.to_int() else panic("a refusal names its line")
+  })
+}
+
+test "whatever is piped in, a run replaces only the notes of earlier runs" (runs: [NoteLines; 2])
+    with scenarios {
+  with_tool(() => {
+    // For each span's deck and railing, the run that entered it, and whether it's severe.
+    var model = Map<(SpanName, Bool), (Int, Bool)>()
+    for run_number, drawn in runs {
+      lines = [NoteLine.choose(:north, false)] + drawn
+      var chosen: SpanName? = none, refused = List<Int>()
+      for at, line in lines {
+        match (line, chosen) {
+          (:choose(span, _), _) => chosen = span
+          (_, none) => refused.push(at + 1)
+          (:remove(is_deck), some(span)) => if model.swap_remove((span, is_deck)) is none {
+            refused.push(at + 1)
+          }
+          (:enter(is_deck, is_severe, _), some(span)) => if model.get((span, is_deck))?.0
+              == run_number {
+            refused.push(at + 1)
+            chosen = none
+          } else {
+            model[(span, is_deck)] = (run_number, is_severe)
+          }
+        }
+      }
+
+      outcome = run_command(first_day, input: lines.map(line => line.typed()).join("\n"))
+      expect refused_lines(outcome) == refused
+      expect outcome.exit_code == if refused.is_empty() { 0 } else { 1 }
+    }
+
+    for span in SpanName.all {
+      saved = answer("span {span}").lines()[1..].map(line => line.ends_with("severe 9"))
+      expect saved == [true, false].filter_map(is_deck => model.get((span, is_deck))?.1)
+    }
+  })
+}
+
+test "at any kind of terminal, an entry replaces the one that was just typed" with scenarios {
+  with_tool(() => {
+    app = start_command("TERM={each("xterm", "dumb")} {first_day}", has_terminal: true)
+    press(app, "span 1\r", "Span 1 has no notes yet.")
+    press(app, "330 60 0 0 0 60\r", "severe 60")
+    press(app, "330 60 60 0 0 0\r", "was 60 m: good 0, fair 0, poor 0, severe 60")
+    expect answer("history") == "1999-05-04  health index 100.0, 1 note, 1 entered that day\n"
+  })
+}
