@@ -25,10 +25,12 @@ None.
 14. A plan saves nothing, and changes no forecast.
 15. With a total that the element may have, any four percentages that make 100 are accepted.
 16. A state that's given as 0% gets nothing.
+17. A piped entry never replaces a note that the same run entered.
 
 ## Other rules
-- The elements are a built-in list of AASHTO deck, girder, joint, bearing and railing codes. Entering one
-  again on a span replaces its note there, and shows what it was.
+- The elements are a built-in list of AASHTO deck, girder, joint, bearing and railing codes. An entry that
+  replaces a note shows what it was.
+- Input is piped unless it comes from a terminal, so a paste or a dumb terminal can replace its own entries.
 - Quantities have at most two decimals, and one that's typed is never rounded. A forecast gives expected
   values, so it may show a fraction of a bearing.
 - With percentages, each state's share is rounded down to a hundredth or a whole bearing. What's left goes,

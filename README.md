@@ -37,6 +37,11 @@ Piped input goes on after a refused line, and then exits with 1. After a refused
 can't be read at all, entries are refused until the next `span`. Exit code 2 means that the program
 couldn't go on, as when a file is damaged or can't be saved.
 
+A span has one note on each element, so add its two railings together. A piped entry is refused if the same
+run has already entered that element on that span, and hasn't removed it since. The first note stays, and
+no span is left chosen, in case a `span` line was missed. At a terminal, or in a later run, an entry
+replaces the note.
+
 ## The owner's file
 [example/owner.txt](example/owner.txt) is a sample. A `#` starts a comment.
 
@@ -79,6 +84,8 @@ nothing, and a forecast still assumes no repairs. This is the sample bridge, ent
   then lower health, then span and code. One that the money doesn't cover waits, and the next is tried.
 
 ## Limits
+- A missed `span` line is noticed only once an element repeats in a piped run. The entries before that one
+  go to the span before.
 - No money is held back for a note that waits, so cheaper repairs can keep a more important one waiting.
 - The index weights element types by importance alone, whatever their size. So 5000 m2 of severe deck and
   1 m2 each of two other good decks score 66.7, and a bridge can score higher than any of its spans.
@@ -148,6 +155,7 @@ Notes and saving:
 - Notes survive from session to session, a crash, a power loss, a failing disk and two runs at once.
 - Piped or pasted, the entries after a garbled `span` line don't land on the span before. A name with a `#`
   reaches a span that's saved so, and adds none.
+- On generated piped runs, an entry replaces the notes of earlier runs, and never one of its own run.
 - Piped input and the owner's file read the same with any mix of CR, LF and CR LF.
 - Element search, the line editor and the menu. After each space, an entry is red exactly if its
   quantities or percentages can no longer come out right.

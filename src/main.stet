@@ -82,9 +82,10 @@ fn run(options: Options) -> u8 {
     return complain(could_not_go_on, "the owner's file, {bad}")
   }
 
-  var session = Session.new(Archive { folder: options.bridge.path() }, date, policy)
+  is_piped = not Terminal.is_terminal(:input)
+  var session = Session.new(Archive { folder: options.bridge.path() }, date, policy, is_piped)
   show(session.greeting())
-  if not Terminal.is_terminal(:input) { return read_lines(edit session) }
+  if is_piped { return read_lines(edit session) }
 
   Console.print("Type help for the commands. Tab finds an element, and Up recalls a span's notes.")
   interactive.run(edit session) catch terminal.NoTerminal(_) { return read_lines(edit session) }

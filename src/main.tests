@@ -48,19 +48,21 @@ fn answer(input: Str, arguments: Str = first_day) -> Text {
 
 test "an entry replaces the span's note on that element, and no other" with scenarios {
   with_tool(() => {
-    printed = answer("""
+    first = answer("""
         span North
         pot 4 4 0 0 0
         12 10 10 0 0 0
         span 2
         12 20 20 0 0 0
+        """)
+    second = answer("""
         span north
         12 10 7.5 2.5 0 0
         remove 314
         span NORTH
         span 2
         """)
-    expect printed == """
+    expect first + second == """
         Span North has no notes yet.
         Span North: 314 pot-bearing, 4 each: good 4, fair 0, poor 0, severe 0
         Span North: 12 concrete-deck, 10 m2: good 10, fair 0, poor 0, severe 0
@@ -91,8 +93,8 @@ test "numbered spans are listed in order" with scenarios {
 test "named spans follow any numbered one as they were entered, and ignore case beyond ASCII"
     with scenarios {
   with_tool(() => {
-    input = ["west", "Écluse", "5000", "east", "éCLUSE"].map(span => "span {span}\n12 1 1 0 0 0\n")
-    _ = answer(input.join(""))
+    input = ["west", "Écluse", "5000", "east"].map(span => "span {span}\n12 1 1 0 0 0\n")
+    _ = answer(input.join("") + "span éCLUSE\n330 1 1 0 0 0")
     expect answer("span") == "Span 5000\nSpan west\nSpan Écluse\nSpan east\n"
   })
 }
@@ -1218,15 +1220,23 @@ test "percentages come to hundredths or whole bearings, up to the largest total"
         310 8 70% 0% 30% 0%
         12 1000000000 99.99% 0 0 0.01%
         """
-    expect printed_on("2024-06-01", input) == """
+    expect run_command(recent_day, input: input) == CommandResult {
+      exit_code: 1,
+      stdout: """
         Session of 2024-06-01, the first for this bridge.
         Span 1 has no notes yet.
         Span 1: 12 concrete-deck, 320.55 m2: good 278.88, fair 41.67, poor 0, severe 0
         Span 1: 310 elastomeric-bearing, 8 each: good 6, fair 0, poor 2, severe 0
+
+        """,
+      stderr: "rollup: line 4: 12 concrete-deck was already entered on span 1; add the two together, or look for a missed span line\n",
+    }
+
+    expect answer("span 1\n12 1000000000 99.99% 0 0 0.01%", recent_day).ends_with("""
         Span 1: 12 concrete-deck, 1000000000 m2: good 999900000, fair 0, poor 0, severe 100000
           was 320.55 m2: good 278.88, fair 41.67, poor 0, severe 0
 
-        """
+        """)
   })
 }
 

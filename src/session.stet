@@ -16,24 +16,38 @@ pub type Session {
   archive: Archive,
   date: Date,
   policy: Policy,
+  is_piped: Bool,
   horizon: Horizon = 30,
   pub readonly span: Text? = none,
+
+  // What this run has entered and not removed since, with each span spelled as it's saved.
+  entered: Set<(Text, Element)> = Set(),
 }
 
-pub type Refusal = no_span | comment_in_name | no_session(Date)
+pub type Refusal =
+  | no_span
+  | comment_in_name
+  | already_entered(span: Text, element: Element)
+  | no_session(Date)
 
 pub Refusal is Shown {
   fn text(self) -> Text {
     match self {
       :no_span => "choose a span first, as in: span 1"
       :comment_in_name => "a new span's name can't have a #; put a comment on a line of its own"
+      :already_entered(span, element) => "{element.label()} was already entered on span {span}; add the two together, or look for a missed span line"
       :no_session(date) => "there's no session of {date}; type history to list them"
     }
   }
 }
 
-pub fn Session.new(take archive: Archive, date: Date, take policy: Policy) -> Session {
-  Session { archive, date, policy }
+pub fn Session.new(
+  take archive: Archive,
+  date: Date,
+  take policy: Policy,
+  is_piped: Bool,
+) -> Session {
+  Session { archive, date, policy, is_piped }
 }
 
 pub fn Session.notes(self) -> Notes { @archive.recall(@date) }
@@ -61,27 +75,41 @@ fn Session.choose_span(edit self, name: Str) -> Text {
   reports.span_notes(notes, span, @date)
 }
 
-fn Session.enter(self, entry: Entry) -> Text {
+fn Session.enter(edit self, entry: Entry) -> Text {
   // An entry is confirmed only once it's saved.
   claim if succeeds { Archive.change returned _ }
 
-  span = @chosen_span()
-  var answer = ""
+  chosen = @chosen_span()
+  var span = "", answer = ""
   @archive.change(@date, notes => {
-    note = Note { span: notes.spelling(span), entered: @date, entry }
-    answer = reports.recorded(note, notes.find(note.span, entry.element))
+    span = notes.spelling(chosen)
+    if @is_piped and @entered.has((span, entry.element)) {
+      // A span line may have been missed, and then the next entries aren't this span's either.
+      @span = none
+      fail Refusal.already_entered(span, entry.element)
+    }
+
+    note = Note { span, entered: @date, entry }
+    answer = reports.recorded(note, notes.find(span, entry.element))
     notes.record(note)
   })
 
+  @entered.add((span, entry.element))
   answer
 }
 
-fn Session.remove(self, element: Element) -> Text {
+fn Session.remove(edit self, element: Element) -> Text {
   claim if succeeds { Archive.change returned _ }
 
-  span = @chosen_span()
-  @archive.change(@date, notes => notes.remove(notes.spelling(span), element))
-  "Span {span}: removed {element.label()}\n"
+  chosen = @chosen_span()
+  var span = ""
+  @archive.change(@date, notes => {
+    span = notes.spelling(chosen)
+    notes.remove(span, element)
+  })
+
+  @entered.swap_remove((span, element))
+  "Span {chosen}: removed {element.label()}\n"
 }
 
 fn Session.rollup(self, past: Date?) -> Text {
