@@ -1908,3 +1908,89 @@ test "at any kind of terminal, an entry replaces the one that was just typed" wi
     expect answer("history") == "1999-05-04  health index 100.0, 1 note, 1 entered that day\n"
   })
 }
+
+const after_today = "That session is dated after today, so the notes can't be changed.\n"
+
+// When the tests start, it's March 1 in the first of these zones, and February 28 in the second.
+test "an inspection from a time zone that's a day ahead isn't left out" with scenarios {
+  with_tool(() => {
+    write_file("owner.txt", sample_owner)
+    enter_on("2020-05-04", sample_notes)
+    _ = answer("span 1\n12 320.5 0 0 0 100%", "TZ=EAST-14 bridge")
+
+    printed = answer("rollup\nforecast", "TZ=WEST12 bridge --owner owner.txt")
+    expect printed.contains("Whole bridge: health index 78.9\n")
+    expect printed.contains("Span 1: 12 concrete-deck is already below the repair trigger")
+    expect printed.starts_with(after_today)
+  })
+}
+
+test "a session after today is shown and can't be changed, and an earlier --date is as it was"
+    with scenarios {
+  with_tool(() => {
+    enter_on("2020-05-04", "span 1\n12 100 100 0 0 0")
+    write_file(
+      "bridge/2099-01-01.json",
+      `
+        {"notes": [{"span": "1", "entered": "2099-01-01", "entry": {
+          "element": "concrete_deck", "total": 100, "good": 0, "fair": 0, "poor": 0, "severe": 100
+        }}]}
+        `,
+    )
+    write_file("owner.txt", "trigger 70\ncost 12 1 2 3\n{tenth_a_year_for_all}")
+
+    input = "rollup\nyears 1\nforecast\nplan\nspan 1\n12 100 100 0 0 0\nremove 12\nhistory\n"
+    expect run_command("bridge --owner owner.txt", input: input) == CommandResult {
+      exit_code: 1,
+      stdout: """
+        Session of 2099-01-01, starting from 1 note of 2099-01-01.
+        That session is dated after today, so the notes can't be changed.
+        Span 1: health index 0.0
+        Element           Unit   Total  Good  Fair  Poor  Severe  Health
+        12 concrete-deck  m2    100.00  0.00  0.00  0.00  100.00     0.0
+
+        Whole bridge: health index 0.0
+        Element           Unit   Total  Good  Fair  Poor  Severe  Health
+        12 concrete-deck  m2    100.00  0.00  0.00  0.00  100.00     0.0
+        Forecasts now look 1 year ahead.
+        Whole bridge, from the session of 2099-01-01
+        Element               Year   Total  Good  Fair  Poor  Severe  Health
+        12 concrete-deck, m2  2099  100.00  0.00  0.00  0.00  100.00     0.0
+                              2100  100.00  0.00  0.00  0.00  100.00     0.0
+
+        Year  Health index
+        2099           0.0
+        2100           0.0
+
+        Span 1: 12 concrete-deck is already below the repair trigger of 70.0
+        Repair plan from 2099 to 2100, with no limit
+        Year  Span  Element            Due  Health  Cost
+        2099  1     12 concrete-deck  2099     0.0   300
+        Total cost: 300
+
+        Year  Without repairs  With repairs
+        2099              0.0         100.0
+        2100              0.0          96.7
+        Span 1
+          12 concrete-deck, 100 m2: good 0, fair 0, poor 0, severe 100
+        2020-05-04  health index 100.0, 1 note, 1 entered that day
+        2099-01-01  health index 0.0, 1 note, 1 entered that day
+
+        """,
+      stderr: """
+        rollup: line 6: the notes can't be changed, as the session of 2099-01-01 is dated after today
+        rollup: line 7: the notes can't be changed, as the session of 2099-01-01 is dated after today
+
+        """,
+    }
+
+    expect printed_on("2024-06-01", "span 1\nhistory\n") == """
+        Session of 2024-06-01, starting from 1 note of 2020-05-04.
+        Span 1
+          12 concrete-deck, 100 m2: good 100, fair 0, poor 0, severe 0 (from 2020-05-04)
+        2020-05-04  health index 100.0, 1 note, 1 entered that day
+        2099-01-01  health index 0.0, 1 note, 1 entered that day
+
+        """
+  })
+}
