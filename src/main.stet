@@ -72,6 +72,15 @@ fn read_policy(file: cli.File?) -> Policy {
 }
 
 fn run(options: Options) -> u8 {
+  // Only --date can leave a session out.
+  claim before Session.new(_, date, _, _) {
+    if options.date is some(asked) {
+      date == asked
+    } else {
+      any Archive.dates returned dates { dates.all(each => each <= date) }
+    }
+  }
+
   today = zone.local(system.time_zone()).to_local(Clock.now()).date
   date = options.date else today
 

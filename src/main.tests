@@ -1994,3 +1994,52 @@ test "a session after today is shown and can't be changed, and an earlier --date
         """
   })
 }
+
+// In order, and close around the day on which the tests start.
+table SessionDay | date: Str {
+  long_ago       | "1999-05-04"
+  february_28    | "2027-02-28"
+  march_1        | "2027-03-01"
+  march_2        | "2027-03-02"
+  new_year       | "2028-01-01"
+  last_there_is  | "9999-12-31"
+}
+
+type SessionDays = List<SessionDay> where 1 <= it.size <= 3
+
+test "with no --date, a run starts from the newest session, and changes none after today" (
+  days: SessionDays,
+  is_west: Bool,
+) with scenarios {
+  with_tool(() => {
+    write_file("owner.txt", "cost 12 1 2 3\n{tenth_a_year}")
+    for day in days {
+      write_session(day.date, [SavedDeck { span: day.name, entered: day.date, good: 9 }])
+    }
+
+    newest = days.max_by(day => Int(day)) else panic("there's a session")
+    (zone_rule, today) = if is_west { ("WEST12", "2027-02-28") } else { ("UTC", "2027-03-01") }
+    date = max(newest.date, today)
+    arguments = "TZ={zone_rule} bridge --owner owner.txt"
+
+    expect run_command(arguments, input: "span").stdout
+      == "Session of {date}, starting from 1 note of {newest.date}.\n"
+        + (if date == today { "" } else { after_today })
+        + "Span {newest.name}\n"
+    printed = answer("rollup\nforecast\nplan", arguments)
+    expect printed.contains("Span {newest.name}: health index 100.0\n")
+    expect printed.contains("Whole bridge, from the session of {newest.date}\n")
+    expect printed.contains("Repair plan from {date[..4]} ")
+
+    before = SessionDay.all.map(day => read_file("bridge/{day.date}.json"))
+    changes = "12 9 0 0 0 9\nremove 12\nspan {newest.name}\n12 9 0 0 0 9\nremove 12\nremove 13"
+    outcome = run_command(arguments, input: changes)
+    if date == today {
+      expect refused_lines(outcome) == [1, 2, 6]
+    } else {
+      expect refused_lines(outcome) == [1, 2, 4, 5, 6]
+      expect outcome.stderr.lines().all(line => line.contains("after today"))
+      expect SessionDay.all.map(day => read_file("bridge/{day.date}.json")) == before
+    }
+  })
+}
