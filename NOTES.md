@@ -26,6 +26,7 @@ None.
 15. With a total that the element may have, any four percentages that make 100 are accepted.
 16. A state that's given as 0% gets nothing.
 17. A piped entry never replaces a note that the same run entered.
+18. A run with no `--date` starts from the bridge's newest session.
 
 ## Other rules
 - The elements are a built-in list of AASHTO deck, girder, joint, bearing and railing codes. An entry that
@@ -56,8 +57,8 @@ None.
   a state isn't red if a `%` after it would do, as with the 50 in `elast 8 50`.
 - At a terminal, a paste stops at the first line that can't be done, or whose menu is closed with no choice.
 - A session is a day on which the notes changed, in local time. Only the latest can be changed, an earlier
-  `--date` shows the notes as they stood then, and a future date is refused. A run that goes on past
-  midnight keeps the date on which it began.
+  `--date` shows the notes as they stood then, and a future `--date` is refused. A run that goes on past
+  midnight keeps the date on which it began, and still can't change a session that was after today then.
 - In the health index, good, fair, poor and severe count as 1, 2/3, 1/3 and 0. Each element type is pooled
   over the spans in question, and the index is the mean of the types' health, weighted by importance.
 - Past sessions are totaled with the importance that's given now.

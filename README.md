@@ -14,6 +14,10 @@ and the next session starts from those notes. `--date 2026-10-05` dates a sessio
 A note that isn't entered again is carried over, and a forecast ages it from the year in which it was
 entered.
 
+With no `--date`, a run starts from the newest session. That may be dated after today, as when it was entered
+in a time zone that's a day ahead. The run then says so, answers as it would on that session's date, and
+refuses entries and removals.
+
 The last command above prompts for lines. An entry is an element, its total, and its good, fair, poor and
 severe quantities. `help` lists the other commands.
 
@@ -137,6 +141,8 @@ Notes and saving:
 - A span never has two notes on one element. Entering or removing a note leaves all the others as they were.
   That "North" and "north", or "1" and "01", are the same span is only tested.
 - An entry or a removal is confirmed only after a save has succeeded, and the program writes no other file.
+- With no `--date`, a run's date is no earlier than any session that it finds at the start. No command saves
+  a session that's dated after today. Working out today's date is only tested.
 - Nothing is saved if a later session was found, or if the earlier notes couldn't be read.
 - That the right sessions are found, that the right notes go into the right file, and that two runs at once
   take turns are only tested. So it isn't proved that a note is never lost.

@@ -71,9 +71,15 @@ fn read_policy(file: cli.File?) -> Policy {
   owner.parse(io.read_text(named.path()))
 }
 
+// The newest session can be after today, as when it was entered in a time zone that's a day ahead.
+fn default_date(bridge: Archive, today: Date) -> Date {
+  newest = bridge.dates().last() else return today
+  max(newest, today)
+}
+
 fn run(options: Options) -> u8 {
   // Only --date can leave a session out.
-  claim before Session.new(_, date, _, _) {
+  claim before Session.new(date: date) {
     if options.date is some(asked) {
       date == asked
     } else {
@@ -82,17 +88,20 @@ fn run(options: Options) -> u8 {
   }
 
   today = zone.local(system.time_zone()).to_local(Clock.now()).date
-  date = options.date else today
 
   // A session in the future would lock out every real one until then.
-  if date > today { return complain(could_not_go_on, "{date} is in the future") }
+  if options.date is some(asked) and asked > today {
+    return complain(could_not_go_on, "{asked} is in the future")
+  }
 
   policy = read_policy(options.owner) catch owner.BadLine(bad) {
     return complain(could_not_go_on, "the owner's file, {bad}")
   }
 
+  bridge = Archive { folder: options.bridge.path() }
+  date = options.date else default_date(bridge, today)
   is_piped = not Terminal.is_terminal(:input)
-  var session = Session.new(Archive { folder: options.bridge.path() }, date, policy, is_piped)
+  var session = Session.new(bridge, date, today, policy, is_piped)
   show(session.greeting())
   if is_piped { return read_lines(edit session) }
 

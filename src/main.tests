@@ -2043,3 +2043,21 @@ test "with no --date, a run starts from the newest session, and changes none aft
     }
   })
 }
+
+test "a session after today is read as on its own date, and only a run from then on can change it"
+    with scenarios {
+  with_tool(() => {
+    write_file("owner.txt", sample_owner)
+    _ = answer(sample_notes, "TZ=EAST-14 bridge")
+    west = "TZ=WEST12 bridge --owner owner.txt"
+    reports = "span 1\nrollup\nforecast\nforecast 12\nplan\nhistory"
+    early = answer(reports, west)
+    app = start_command(west, has_terminal: true)
+    press(app, "span 1\r", "{after_today}Type help")
+
+    _ = tasks.sleep(4h)
+    press(app, "remove 12\r", "Not done: the notes can't be changed")
+    expect early == after_today + answer(reports, west)
+    expect answer("span 1\nremove 12", west).ends_with("Span 1: removed 12 concrete-deck\n")
+  })
+}

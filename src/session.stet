@@ -15,6 +15,7 @@ import ./reports
 pub type Session {
   archive: Archive,
   date: Date,
+  today: Date,  // when the run started
   policy: Policy,
   is_piped: Bool,
   horizon: Horizon = 30,
@@ -28,6 +29,7 @@ pub type Refusal =
   | no_span
   | comment_in_name
   | already_entered(span: Text, element: Element)
+  | after_today(Date)
   | no_session(Date)
 
 pub Refusal is Shown {
@@ -36,6 +38,8 @@ pub Refusal is Shown {
       :no_span => "choose a span first, as in: span 1"
       :comment_in_name => "a new span's name can't have a #; put a comment on a line of its own"
       :already_entered(span, element) => "{element.label()} was already entered on span {span}; add the two together, or look for a missed span line"
+      :after_today(date) =>
+        "the notes can't be changed, as the session of {date} is dated after today"
       :no_session(date) => "there's no session of {date}; type history to list them"
     }
   }
@@ -44,10 +48,11 @@ pub Refusal is Shown {
 pub fn Session.new(
   take archive: Archive,
   date: Date,
+  today: Date,
   take policy: Policy,
   is_piped: Bool,
 ) -> Session {
-  Session { archive, date, policy, is_piped }
+  Session { archive, date, today, policy, is_piped }
 }
 
 pub fn Session.notes(self) -> Notes { @archive.recall(@date) }
@@ -55,12 +60,19 @@ pub fn Session.notes(self) -> Notes { @archive.recall(@date) }
 pub fn Session.greeting(self) -> Text {
   latest = @archive.latest(@date) else return "Session of {@date}, the first for this bridge.\n"
   count = @archive.load(latest).all.size
-  "Session of {@date}, starting from {count.with_noun("note", "notes")} of {latest}.\n"
+  line = "Session of {@date}, starting from {count.with_noun("note", "notes")} of {latest}.\n"
+  if @date <= @today { return line }
+  line + "That session is dated after today, so the notes can't be changed.\n"
 }
 
 pub fn Session.leave_span(edit self) { @span = none }
 
 fn Session.chosen_span(self) -> Text { @span else fail Refusal.no_span }
+
+fn Session.span_to_change(self) -> Text {
+  if @date > @today { fail Refusal.after_today(@date) }
+  @chosen_span()
+}
 
 fn Session.choose_span(edit self, name: Str) -> Text {
   @leave_span()
@@ -79,7 +91,7 @@ fn Session.enter(edit self, entry: Entry) -> Text {
   // An entry is confirmed only once it's saved.
   claim if succeeds { Archive.change returned _ }
 
-  chosen = @chosen_span()
+  chosen = @span_to_change()
   var span = "", answer = ""
   @archive.change(@date, notes => {
     span = notes.spelling(chosen)
@@ -101,7 +113,7 @@ fn Session.enter(edit self, entry: Entry) -> Text {
 fn Session.remove(edit self, element: Element) -> Text {
   claim if succeeds { Archive.change returned _ }
 
-  chosen = @chosen_span()
+  chosen = @span_to_change()
   var span = ""
   @archive.change(@date, notes => {
     span = notes.spelling(chosen)
@@ -137,6 +149,9 @@ fn Session.forecast(self, only: Element?) -> Text {
 
 // Returns what to print.
 pub fn Session.run(edit self, command: Command) -> Text {
+  // No command saves a session that's dated after today.
+  claim before Archive.change(_, saved) { saved <= old @today }
+
   match command {
     :nothing | :quit => ""
     :help => commands.help + "\n"
