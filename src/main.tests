@@ -2061,3 +2061,42 @@ test "a session after today is read as on its own date, and only a run from then
     expect answer("span 1\nremove 12", west).ends_with("Span 1: removed 12 concrete-deck\n")
   })
 }
+
+test "rc-deck enters no steel deck, and silt removes no joint" with scenarios {
+  with_tool(() => {
+    input = """
+        span 1
+        STRIP 11 6 4 1 0
+        rc-deck 320 280 35 5 0
+        107 10 10 0 0 0
+        span 1
+        remove silt
+        span 1
+        elast 8 8 0 0 0
+        find rc-deck
+        history
+        """
+    expect run_command(recent_day, input: input) == CommandResult {
+      exit_code: 1,
+      stdout: """
+        Session of 2024-06-01, the first for this bridge.
+        Span 1 has no notes yet.
+        Span 1: 300 strip-seal-joint, 11 m: good 6, fair 4, poor 1, severe 0
+        Span 1
+          300 strip-seal-joint, 11 m: good 6, fair 4, poor 1, severe 0
+        Span 1
+          300 strip-seal-joint, 11 m: good 6, fair 4, poor 1, severe 0
+        Span 1: 310 elastomeric-bearing, 8 each: good 8, fair 0, poor 0, severe 0
+        30  orthotropic-steel-deck  m2
+        2024-06-01  health index 93.9, 2 notes, 2 entered that day
+
+        """,
+      stderr: """
+        rollup: line 3: 'rc-deck' could be 30 orthotropic-steel-deck; if so, type its code or name
+        rollup: line 4: choose a span first, as in: span 1
+        rollup: line 6: 'silt' could be 300 strip-seal-joint; if so, type its code or name
+
+        """,
+    }
+  })
+}
