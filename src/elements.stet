@@ -114,6 +114,13 @@ pub fn could_mean(word: Str) -> List<Element> {
 // Returns the one element that a code, a name or a few letters can mean. It never picks the best of
 // several, since a wrong pick would overwrite another element's note.
 pub fn identify(word: Str) -> Element {
+  claim if succeeds {
+    typed = word.lower_ascii()
+    typed == "{result.code}"
+      or typed == result.title()
+      or every element: Element { element.title().contains(typed) == (element == result) }
+  }
+
   if named(word) is some(element) { return element }
 
   loose = could_mean(word)

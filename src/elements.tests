@@ -95,7 +95,7 @@ fn has_in_order(name: Str, letters: Str) -> Bool {
   found == letters.size
 }
 
-test "letters from a name give the one element that fits, or list all that do" (
+test "letters from a name give the one element that has them unbroken, or list all that fit" (
   element: Element,
   picks: [u8; 4],
   is_capital: Bool,
@@ -103,18 +103,35 @@ test "letters from a name give the one element that fits, or list all that do" (
   name = element.title()
   positions = Set.of(picks.map(pick => Int(pick) % name.size)).keys().sorted()
   letters = positions.map(at => Text(name[at..at + 1])).join("")
-  var fitting = Element.all.filter(each => each.title().contains(letters))
-  if fitting.is_empty() {
-    fitting = Element.all.filter(each => has_in_order(each.title(), letters))
-  }
+  unbroken = Element.all.filter(each => each.title().contains(letters))
+  scattered = Element.all.filter(each => has_in_order(each.title(), letters))
 
   found = identify(if is_capital { letters.upper_ascii() } else { letters }) catch e {
-    expect fitting.size > 1
-    expect e.candidates.sorted_by(each => each.code) == fitting
+    expect unbroken.size != 1
+    expect e.candidates.sorted_by(each => each.code)
+      == if unbroken.is_empty() { scattered } else { unbroken }
     return
   }
 
-  expect fitting == [found]
+  expect unbroken == [found]
+}
+
+test "every part of a name picks that element, unless another name has it too" {
+  element = each(Element.all)
+  name = element.title()
+  for start in 0..name.size {
+    for end in start + 1..=name.size {
+      part = name[start..end]
+      if named(part) is not none { continue }
+
+      is_shared = Element.all.any(other => other != element and other.title().contains(part))
+      if is_shared {
+        expect identify(part) fails Unidentified { .. }
+      } else {
+        expect identify(part) == element
+      }
+    }
+  }
 }
 
 test "a refusal lists up to four elements in full" {
