@@ -27,6 +27,7 @@ None.
 16. A state that's given as 0% gets nothing.
 17. A piped entry never replaces a note that the same run entered.
 18. A run with no `--date` starts from the bridge's newest session.
+19. A word picks an element only if it's that element's code, or all or an unbroken part of its name.
 
 ## Other rules
 - The elements are a built-in list of AASHTO deck, girder, joint, bearing and railing codes. An entry that
@@ -38,8 +39,9 @@ None.
   one each, to the states that lost the most. In a tie it goes to the worse state, so as not to hide damage.
 - The number before a `%` is read as a quantity is, so `12.500%` is 12.5% and `1e1%` is refused. Any quantity
   that's zero, such as `0.0`, may stand for 0%.
-- Letters stand for an element only if they fit just one. Names that have the letters unbroken are tried first.
-  A word with a digit has to be a whole code, for Tab too. `find` matches parts of codes.
+- A word that's refused as an element is shown with the names that have it unbroken, or else with those that
+  have its letters in order. A word with a digit has to be a whole code, for Tab too. `find` matches parts
+  of codes.
 - Span names ignore case, the kind of space, invisible characters and a whole number's leading zeros. If a
   saved session already has both `1` and `01`, they stay two spans until one's notes are removed.
 - Numbered spans are listed first, in order. A span exists while it has a note.

@@ -26,6 +26,9 @@ severe quantities. `help` lists the other commands.
     span 3> elast 8 6 1 0 0
             the states sum to 7, which is 1 short of the total 8
 
+In an entry, `remove` and `forecast`, an element is its code, its name, or an unbroken part of just one
+name, such as `elast`. Tab and `find` also take letters that are scattered through a name.
+
 The four states may instead be percentages of the total, which must make exactly 100. Each is from 0 to
 100, with at most two decimals and the `%` straight after it. A plain 0 may stand for 0%, but no other
 quantity mixes with them. They're turned into hundredths or whole bearings, and only those are saved.
@@ -111,6 +114,8 @@ Entries and tables:
   that total. A state at 0% gets nothing.
 - Percentages become quantities that sum to the total. Each is less than a hundredth, or one bearing, from
   its exact share. That it's the nearest split, and that a tie goes to the worse state, are only tested.
+- A word picks an element only if it's that element's code, its name, or an unbroken part of its name and of
+  no other. That every such word is accepted is only tested.
 - A table is accepted exactly when each row has no negative share, sums to 1000 and moves nothing to a
   better state.
 

@@ -110,8 +110,8 @@ fn parse_entry(words: [Str]) -> Entry {
   })
 }
 
-fn means_one_element(word: Str) -> Bool {
-  _ = elements.identify(word) catch elements.Unidentified(_) { return false }
+fn suggests_one_element(word: Str) -> Bool {
+  _ = elements.identify(word) catch elements.Unidentified(e) { return e.candidates.size == 1 }
   true
 }
 
@@ -122,7 +122,7 @@ fn looks_like_entry(words: [Str]) -> Bool {
   if elements.named(first) is not none { return true }
 
   numbers = words.count(word => word.trim_suffix("%").to_float() is not none)
-  numbers >= 5 or numbers >= 3 and (first.to_int() is not none or means_one_element(first))
+  numbers >= 5 or numbers >= 3 and (first.to_int() is not none or suggests_one_element(first))
 }
 
 fn parse_horizon(word: Str) -> Horizon {

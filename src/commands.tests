@@ -21,6 +21,12 @@ test "each slip in an entry has its own message" {
     == "this element is counted, so its quantities must be whole numbers"
 }
 
+test "scattered letters are refused wherever an element belongs, with what they might mean" {
+  expect refusal(each("silt 9 9 0 0 0", "silt 9 100% 0 0 0", "remove silt", "forecast silt"))
+    == "'silt' could be 300 strip-seal-joint; if so, type its code or name"
+  expect refusal("silt 9 9 0") == "expected ELEMENT TOTAL GOOD FAIR POOR SEVERE"
+}
+
 test "a quantity is never rounded or guessed at" {
   word = each("1O", "1e1", "9.999", "1,5", "-", ".")
   expect refusal("12 10 {word} 0 0 0")

@@ -89,6 +89,9 @@ pub data Unidentified { word: Text, candidates: List<Element> }
 pub Unidentified is Shown {
   fn text(self) -> Text {
     if @candidates.is_empty() { return "no element matches '{@word}'" }
+    if @candidates[..] is [only] {
+      return "'{@word}' could be {only.label()}; if so, type its code or name"
+    }
 
     listed = @candidates.first_items(4).map(element => element.label())
     unlisted = @candidates.size - listed.size
@@ -111,8 +114,8 @@ pub fn could_mean(word: Str) -> List<Element> {
   if named(word) is some(element) { [element] } else { [] }
 }
 
-// Returns the one element that a code, a name or a few letters can mean. It never picks the best of
-// several, since a wrong pick would overwrite another element's note.
+// Returns the element that has this code or name, or whose name alone has the word unbroken. It
+// never guesses, since a wrong pick would overwrite another element's note.
 pub fn identify(word: Str) -> Element {
   claim if succeeds {
     typed = word.lower_ascii()
@@ -123,9 +126,10 @@ pub fn identify(word: Str) -> Element {
 
   if named(word) is some(element) { return element }
 
-  loose = could_mean(word)
-  unbroken = loose.filter(element => element.title().contains(word.lower_ascii()))
-  candidates = if unbroken.is_empty() { loose } else { unbroken }
-  [element] = candidates[..] else fail Unidentified { word, candidates }
-  element
+  letters = word.lower_ascii()
+  unbroken = Element.all.filter(element => element.title().contains(letters))
+  if unbroken.size == 1 { return unbroken[0] }
+
+  likely = could_mean(word).filter(element => unbroken.is_empty() or unbroken.has(element))
+  fail Unidentified { word, candidates: likely }
 }

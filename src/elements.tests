@@ -77,7 +77,8 @@ test "every element is identified by its code and by its name" {
 
 test "letters identify an element only if they can mean no other" {
   expect identify("elast") == :elastomeric_bearing
-  expect identify("Timbrail") == :timber_railing
+  expect identify("Timber-R") == :timber_railing
+  expect identify("Timbrail") fails Unidentified { candidates: [:timber_railing], .. }
   expect identify("17") fails Unidentified { candidates: [], .. }
   expect identify("stgir") fails Unidentified { .. }
 

@@ -114,18 +114,19 @@ test "Tab doesn't turn a mistyped code into another element" {
   expect complete("12").candidates == ["concrete-deck"]
 }
 
-test "Tab offers the element that a word means, and never settles on one that it doesn't" (
+test "Tab offers the element that a word means, and settles on no other than its refusal names" (
   element: elements.Element,
-  picks: [u8; 3],
+  picks: [u8; 6],
   is_code: Bool,
 ) {
   source = if is_code { "{element.code}" } else { element.label().replace(" ", "") }
-  positions = Set.of(picks.map(pick => Int(pick) % source.size)).keys().sorted()
+  positions = Set.of(picks[..each(3, 6)].map(pick => Int(pick) % source.size)).keys().sorted()
   word = positions.map(at => Text(source[at..at + 1])).join("")
 
   offered = complete(each("", "remove ", "forecast ") + word).candidates
-  meant = elements.identify(word) catch _ {
-    expect offered.size != 1
+  meant = elements.identify(word) catch e {
+    expect (offered.size == 1) == (e.candidates.size == 1)
+    if offered.size == 1 { expect offered[0] == e.candidates[0].title() }
     return
   }
 
