@@ -2100,3 +2100,61 @@ test "rc-deck enters no steel deck, and silt removes no joint" with scenarios {
     }
   })
 }
+
+const entry_in_name = "a new span's name can't have five words that begin with a digit; put an entry or a comment on a line of its own"
+
+test "an entry on a span line is refused, and leaves no span chosen" with scenarios {
+  with_tool(() => {
+    input = """
+        span 1
+        12 10 10 0 0 0
+        span 2 12 320 224 80 16 0
+        107 10 0 0 0 10
+        span north elast 8 50% 50% 0 0
+        span piers 1 2 3 4
+        310 8 8 0 0 0
+        history
+        """
+    expect run_command(recent_day, input: input) == CommandResult {
+      exit_code: 1,
+      stdout: """
+        Session of 2024-06-01, the first for this bridge.
+        Span 1 has no notes yet.
+        Span 1: 12 concrete-deck, 10 m2: good 10, fair 0, poor 0, severe 0
+        Span piers 1 2 3 4 has no notes yet.
+        Span piers 1 2 3 4: 310 elastomeric-bearing, 8 each: good 8, fair 0, poor 0, severe 0
+        2024-06-01  health index 100.0, 2 notes, 2 entered that day
+
+        """,
+      stderr: """
+        rollup: line 3: {entry_in_name}
+        rollup: line 4: choose a span first, as in: span 1
+        rollup: line 5: {entry_in_name}
+
+        """,
+    }
+  })
+}
+
+test "a span that was saved with an entry in its name can be chosen and changed" with scenarios {
+  with_tool(() => {
+    write_file(
+      "bridge/2024-01-01.json",
+      `
+        {"notes": [{"span": "2 12 320 224 80 16 0", "entered": "2024-01-01", "entry": {
+          "element": "steel_girder", "total": 10, "good": 10, "fair": 0, "poor": 0, "severe": 0
+        }}]}
+        `,
+    )
+    expect printed_on("2024-06-01", "span 2 12 320 224 80 16 0\n107 10 7 3 0 0\nremove 107\n")
+      == """
+          Session of 2024-06-01, starting from 1 note of 2024-01-01.
+          Span 2 12 320 224 80 16 0
+            107 steel-girder, 10 m: good 10, fair 0, poor 0, severe 0 (from 2024-01-01)
+          Span 2 12 320 224 80 16 0: 107 steel-girder, 10 m: good 7, fair 3, poor 0, severe 0
+            was 10 m: good 10, fair 0, poor 0, severe 0
+          Span 2 12 320 224 80 16 0: removed 107 steel-girder
+
+          """
+  })
+}
