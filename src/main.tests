@@ -2158,3 +2158,58 @@ test "a span that was saved with an entry in its name can be chosen and changed"
           """
   })
 }
+
+// What may come between the cells of a sheet's row.
+table Gap        | text: Str {
+  space          | " "
+  tab            | "\t"
+  no_break_space | "\u{a0}"
+  hidden_mark    | " \u{200e}"
+}
+
+test "no entry is lost without a word for being on a span line" (
+  name: Words,
+  element: elements.Element,
+  is_by_name: Bool,
+  is_in_percentages: Bool,
+  has_comment: Bool,
+  gap: Gap,
+) with scenarios {
+  with_tool(() => {
+    word = if is_by_name { element.title() } else { "{element.code}" }
+    entry = "{word} 8 {if is_in_percentages { "50% 50% 0 0" } else { "4 4 0 0" }}"
+    row = "{name.map(each => each.text).join(" ")} {entry}{if has_comment { " # wet" } else { "" }}"
+
+    outcome = run_command(first_day, input: "span {row.replace(" ", gap.text)}")
+    expect outcome.exit_code == 1
+    expect outcome.stderr == "rollup: line 1: {entry_in_name}\n"
+  })
+}
+
+type NumberedWords = Int where 3 <= it <= 6
+
+test "a name takes entries if it's saved, or has at most four words that begin with a digit" (
+  numbered: NumberedWords,
+  is_saved: Bool,
+  is_pasted: Bool,
+) with scenarios {
+  with_tool(() => {
+    name = "pier b2 -1 " + ["1", "2a", "0.5", "3-4", "50%", "007"][..numbered].join(" ")
+    var decks: List<SavedDeck> = [SavedDeck { span: "1", entered: "1999-05-04", good: 9 }]
+    if is_saved {
+      decks.push(SavedDeck { span: name, entered: "1999-05-04", good: 9 })
+    }
+
+    write_session("1999-05-04", decks)
+    before = answer("span 1")
+
+    text = "span 1\nspan {name}\n12 5 0 0 0 5"
+    if is_pasted { paste_and_leave(text) } else { _ = run_command(first_day, input: text) }
+    expect answer("span 1") == before
+    if is_saved or numbered <= 4 {
+      expect answer("span {name}").ends_with("poor 0, severe 5\n")
+    } else {
+      expect answer("span") == "Span 1\n"
+    }
+  })
+}
