@@ -48,9 +48,10 @@ None.
 - A saved session is refused as damaged, and never replaced, if an entry in it wouldn't be accepted, an
   element of a span has two notes, a note is dated after the session, or a span's name couldn't be typed
   or is also there in another case.
-- A line that begins with `#` is a comment. A new span's name is refused if it has a `#` anywhere, and then
-  no span is chosen. A span that's saved under such a name can be chosen and changed. If its last note is
-  removed, it takes entries for as long as it stays chosen.
+- A line that begins with `#` is a comment. A new span's name is refused if it has a `#` anywhere, or five
+  words that begin with a digit from 0 to 9, and then no span is chosen. Any kind of space ends such a word,
+  and invisible characters are ignored. A span that's saved under such a name can be chosen and changed. If
+  its last note is removed, it takes entries for as long as it stays chosen.
 - In piped input and the owner's file, CR, LF and CR LF each end one line, also for line numbers.
 - In piped input, a line that can't be read leaves no span chosen, in case it was meant to change the span.
   An element with five numbers that fail the entry's check does keep the span, as with `110%` or a mix of

@@ -93,6 +93,8 @@ nothing, and a forecast still assumes no repairs. This is the sample bridge, ent
 ## Limits
 - A missed `span` line is noticed only once an element repeats in a piped run. The entries before that one
   go to the span before.
+- A new span's name has at most four words that begin with a digit, as in `span piers 1 2 3 4`. More are taken
+  for an entry, as in `span 1 12 320 280 35 5 0`, and refused.
 - No money is held back for a note that waits, so cheaper repairs can keep a more important one waiting.
 - The index weights element types by importance alone, whatever their size. So 5000 m2 of severe deck and
   1 m2 each of two other good decks score 66.7, and a bridge can score higher than any of its spans.
@@ -165,7 +167,7 @@ Notes and saving:
 - Each element's code, name, group and unit stay as they are. Nobody has checked them against the manual.
 - Notes survive from session to session, a crash, a power loss, a failing disk and two runs at once.
 - Piped or pasted, the entries after a garbled `span` line don't land on the span before. A name with a `#`
-  reaches a span that's saved so, and adds none.
+  or an entry in it reaches a span that's saved so, and adds none.
 - On generated piped runs, an entry replaces the notes of earlier runs, and never one of its own run.
 - Piped input and the owner's file read the same with any mix of CR, LF and CR LF.
 - Element search, the line editor and the menu. After each space, an entry is red exactly if its

@@ -2164,7 +2164,8 @@ table Gap        | text: Str {
   space          | " "
   tab            | "\t"
   no_break_space | "\u{a0}"
-  hidden_mark    | " \u{200e}"
+  zero_width     | " \u{200b}"
+  direction_mark | " \u{200e}"
 }
 
 test "no entry is lost without a word for being on a span line" (
@@ -2182,7 +2183,13 @@ test "no entry is lost without a word for being on a span line" (
 
     outcome = run_command(first_day, input: "span {row.replace(" ", gap.text)}")
     expect outcome.exit_code == 1
-    expect outcome.stderr == "rollup: line 1: {entry_in_name}\n"
+    reason = if gap == :direction_mark {
+      "a span's name must be printable UTF-8"
+    } else {
+      entry_in_name
+    }
+
+    expect outcome.stderr == "rollup: line 1: {reason}\n"
   })
 }
 

@@ -102,6 +102,11 @@ fn reading(name: Str) -> Text {
   unicode.words(key).map(word => without_leading_zeros(word)).join(" ")
 }
 
+// Whether five or more of a name's words begin with a digit, as an entry's total and states do.
+pub fn could_hold_entry(name: Str) -> Bool {
+  reading(name).words().list().count(word => word[0].is_digit()) >= 5
+}
+
 // Returns the span's name as the notes already spell it, so that a span isn't counted twice.
 pub fn Notes.spelling(self, span: Str) -> Text {
   names = @spans()

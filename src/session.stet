@@ -6,7 +6,7 @@ import ./commands { Command }
 import ./elements { Element }
 import ./entries { Entry }
 import ./forecast { Horizon }
-import ./notes { Note, Notes }
+import ./notes { Note, Notes, could_hold_entry }
 import ./outlook
 import ./owner { Policy }
 import ./plan_report
@@ -28,6 +28,7 @@ pub type Session {
 pub type Refusal =
   | no_span
   | comment_in_name
+  | entry_in_name
   | already_entered(span: Text, element: Element)
   | after_today(Date)
   | no_session(Date)
@@ -37,6 +38,7 @@ pub Refusal is Shown {
     match self {
       :no_span => "choose a span first, as in: span 1"
       :comment_in_name => "a new span's name can't have a #; put a comment on a line of its own"
+      :entry_in_name => "a new span's name can't have five words that begin with a digit; put an entry or a comment on a line of its own"
       :already_entered(span, element) => "{element.label()} was already entered on span {span}; add the two together, or look for a missed span line"
       :after_today(date) =>
         "the notes can't be changed, as the session of {date} is dated after today"
@@ -79,9 +81,12 @@ fn Session.choose_span(edit self, name: Str) -> Text {
   notes = @notes()
   span = notes.spelling(name)
 
-  // A comment would make another span of the same one. Saved spans such as "Pier # 3" have to stay
-  // within reach, so this can't be part of `is_span_name`.
-  if span.has('#') and not notes.spans().has(span) { fail Refusal.comment_in_name }
+  // An entry in a name would be lost, and a comment would make another span of the same one. Saved
+  // spans such as "Pier # 3" have to stay within reach, so this can't be part of `is_span_name`.
+  if not notes.spans().has(span) {
+    if could_hold_entry(span) { fail Refusal.entry_in_name }
+    if span.has('#') { fail Refusal.comment_in_name }
+  }
 
   @span = span
   reports.span_notes(notes, span, @date)
