@@ -2220,3 +2220,36 @@ test "a name takes entries if it's saved, or has at most four words that begin w
     }
   })
 }
+
+test "a remark that begins with quit is refused, and the run goes on" with scenarios {
+  with_tool(() => {
+    input = """
+        span 1
+        12 10 10 0 0 0
+        Quit early, rain
+        107 10 10 0 0 0
+        span 2
+        12 10 0 0 0 10
+        history
+        Quit
+        330 10 10 0 0 0
+        """
+    expect run_command(recent_day, input: input) == CommandResult {
+      exit_code: 1,
+      stdout: """
+        Session of 2024-06-01, the first for this bridge.
+        Span 1 has no notes yet.
+        Span 1: 12 concrete-deck, 10 m2: good 10, fair 0, poor 0, severe 0
+        Span 2 has no notes yet.
+        Span 2: 12 concrete-deck, 10 m2: good 0, fair 0, poor 0, severe 10
+        2024-06-01  health index 50.0, 2 notes, 2 entered that day
+
+        """,
+      stderr: """
+        rollup: line 3: expected nothing after quit
+        rollup: line 4: choose a span first, as in: span 1
+
+        """,
+    }
+  })
+}
