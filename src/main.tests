@@ -2253,3 +2253,28 @@ test "a remark that begins with quit is refused, and the run goes on" with scena
     }
   })
 }
+
+// These come from the help, so that a command that's added later is tried too.
+fn command_words() -> List<Text> {
+  forms = commands.help.lines().map(line => line.cut_text("  ").0.replace(",", ""))
+  words = forms.flat_map(form => form.words().map(word => Text(word)))
+  Set.of(words.filter(word => word == word.lower_ascii())).keys()
+}
+
+expect command_words().has("quit")
+
+test "whatever word a remark begins with, the entries after it are saved or refused" (
+  rest: Words,
+  is_capital: Bool,
+) with scenarios {
+  with_tool(() => {
+    first = each(command_words())
+    remark = "{if is_capital { first.upper_ascii() } else { first }} "
+      + rest.map(word => word.text).join(" ")
+    outcome =
+      run_command(first_day, input: "span 1\n{remark}\n107 9 9 0 0 0\nspan 9\n330 9 9 0 0 0")
+
+    expect outcome.stdout.contains(": 107 steel-girder, 9 m") != refused_lines(outcome).has(3)
+    expect answer("span 9").starts_with("Span 9\n  330 metal-railing, 9 m")
+  })
+}
