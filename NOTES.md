@@ -52,6 +52,7 @@ None.
   words that begin with a digit from 0 to 9, and then no span is chosen. Any kind of space ends such a word,
   and invisible characters are ignored. A span that's saved under such a name can be chosen and changed. If
   its last note is removed, it takes entries for as long as it stays chosen.
+- `quit` and `history` are refused with any further words, even a comment. `help` ignores them.
 - In piped input and the owner's file, CR, LF and CR LF each end one line, also for line numbers.
 - In piped input, a line that can't be read leaves no span chosen, in case it was meant to change the span.
   An element with five numbers that fail the entry's check does keep the span, as with `110%` or a mix of

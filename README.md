@@ -169,6 +169,7 @@ Notes and saving:
 - Piped or pasted, the entries after a garbled `span` line don't land on the span before. A name with a `#`
   or an entry in it reaches a span that's saved so, and adds none.
 - On generated piped runs, an entry replaces the notes of earlier runs, and never one of its own run.
+- A remark that begins with a command's word doesn't end a piped run.
 - Piped input and the owner's file read the same with any mix of CR, LF and CR LF.
 - Element search, the line editor and the menu. After each space, an entry is red exactly if its
   quantities or percentages can no longer come out right.

@@ -147,7 +147,8 @@ pub fn parse(line: Str) -> Command {
 
   match (first.lower_ascii()[..], words[1..]) {
     ("help", _) => :help
-    ("quit", _) => :quit
+    ("quit", []) => :quit
+    ("quit", _) => fail Mistake.usage("nothing after quit")
     ("find", letters) => :find(letters.join(" "))
     ("span", []) => :spans
     ("span", name) => :span(parse_span(name.join(" ")))

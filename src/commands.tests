@@ -78,6 +78,7 @@ test "a command may be in either case, and a span's name keeps its own" {
 test "a known command with the wrong words after it says what it takes" {
   expect refusal(each("rollup 1", "rollup span 1")) == "expected rollup, or rollup YYYY-MM-DD"
   expect refusal("history 3") == "expected nothing after history"
+  expect refusal(each("quit now", "quit # done")) == "expected nothing after quit"
   expect refusal("remove") == "expected remove ELEMENT"
   expect refusal("forecast 12 30") == "expected forecast, or forecast ELEMENT"
 }
