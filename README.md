@@ -14,10 +14,6 @@ and the next session starts from those notes. `--date 2026-10-05` dates a sessio
 A note that isn't entered again is carried over, and a forecast ages it from the year in which it was
 entered.
 
-With no `--date`, a run starts from the newest session. That may be dated after today, as when it was entered
-in a time zone that's a day ahead. The run then says so, answers as it would on that session's date, and
-refuses entries and removals.
-
 The last command above prompts for lines. An entry is an element, its total, and its good, fair, poor and
 severe quantities. `help` lists the other commands.
 
@@ -48,6 +44,10 @@ A span has one note on each element, so add its two railings together. A piped e
 run has already entered that element on that span, and hasn't removed it since. The first note stays, and
 no span is left chosen, in case a `span` line was missed. At a terminal, or in a later run, an entry
 replaces the note.
+
+With no `--date`, a run starts from the newest session. That may be dated after today, as when it was entered
+in a time zone that's a day ahead. The run then says so, answers as it would on that session's date, and
+refuses entries and removals.
 
 ## The owner's file
 [example/owner.txt](example/owner.txt) is a sample. A `#` starts a comment.
@@ -91,8 +91,8 @@ nothing, and a forecast still assumes no repairs. This is the sample bridge, ent
   then lower health, then span and code. One that the money doesn't cover waits, and the next is tried.
 
 ## Limits
-- A missed `span` line is noticed only once an element repeats in a piped run. The entries before that one
-  go to the span before.
+- A missed `span` line is noticed only once an element repeats in a piped run. Until then, its entries go to
+  the previous span.
 - A new span's name has at most four words that begin with a digit, as in `span piers 1 2 3 4`. More are taken
   for an entry, as in `span 1 12 320 280 35 5 0`, and refused.
 - No money is held back for a note that waits, so cheaper repairs can keep a more important one waiting.
@@ -149,7 +149,7 @@ Notes and saving:
   That "North" and "north", or "1" and "01", are the same span is only tested.
 - An entry or a removal is confirmed only after a save has succeeded, and the program writes no other file.
 - With no `--date`, a run's date is no earlier than any session that it finds at the start. No command saves
-  a session that's dated after today. Working out today's date is only tested.
+  a session that's dated after today. Working out today's date, and handing it to the commands, are only tested.
 - Nothing is saved if a later session was found, or if the earlier notes couldn't be read.
 - That the right sessions are found, that the right notes go into the right file, and that two runs at once
   take turns are only tested. So it isn't proved that a note is never lost.
