@@ -12,7 +12,30 @@ const first_day = "bridge --date 1999-05-04"
 const second_day = "bridge --date 2001-06-01"
 const recent_day = "bridge --date 2024-06-01"
 
+fn on_day(date: Str) -> Text { "bridge --date {date}" }
+
+// The test has to write owner.txt itself.
+fn with_owner(arguments: Str) -> Text { "{arguments} --owner owner.txt" }
+
 fn with_tool(scene: fn()) { scenarios.run(main, autostart: false, scene) }
+
+// Runs these lines, none of which may be refused, and returns all that's printed.
+fn printed(input: Str, arguments: Str) -> Text {
+  outcome = run_command(arguments, input: input)
+  expect outcome.stderr == ""
+  expect outcome.exit_code == 0
+  outcome.stdout
+}
+
+// Returns what's `printed` after the greeting.
+fn answer(input: Str, arguments: Str = first_day) -> Text {
+  printed(input, arguments).cut('\n').1 else panic("there's a greeting")
+}
+
+// An owner's table for these elements, by which a tenth of each state moves on each year.
+fn tenth_a_year(codes: Str = "12 107 300 310 330") -> Text {
+  "table {codes}\n900 100 0 0\n0 900 100 0\n0 0 900 100\n0 0 0 1000\n"
+}
 
 test "find lists the matching codes" with scenarios {
   with_tool(() => {
@@ -36,14 +59,6 @@ test "a line that isn't understood is reported, and the run goes on" with scenar
       stderr: "rollup: line 1: 'fnid' isn't a command; type help to list them\n",
     }
   })
-}
-
-// Runs these lines, none of which may be refused, and returns what follows the greeting.
-fn answer(input: Str, arguments: Str = first_day) -> Text {
-  outcome = run_command(arguments, input: input)
-  expect outcome.stderr == ""
-  expect outcome.exit_code == 0
-  outcome.stdout.cut('\n').1 else panic("there's a greeting")
 }
 
 test "an entry replaces the span's note on that element, and no other" with scenarios {
@@ -115,7 +130,7 @@ test "a comment on a span line is refused, so the span isn't counted twice" with
   with_tool(() => {
     input =
       "span 2\n12 10 10 0 0 0\nspan 2 # north\n12 10 0 10 0 0\nspan #2\n12 10 0 10 0 0\nhistory\n"
-    expect run_command("bridge --date 2024-06-01", input: input) == CommandResult {
+    expect run_command(recent_day, input: input) == CommandResult {
       exit_code: 1,
       stdout: """
         Session of 2024-06-01, the first for this bridge.
@@ -279,7 +294,7 @@ test "a session whose notes were all removed is still a session" with scenarios 
 
 test "a date in the future is refused" with scenarios {
   with_tool(() => {
-    expect run_command("bridge --date 2999-01-01")
+    expect run_command(on_day("2999-01-01"))
       == CommandResult { exit_code: 2, stderr: "rollup: 2999-01-01 is in the future\n" }
   })
 }
@@ -311,12 +326,12 @@ test "a date between two sessions shows the earlier, and can change neither" wit
     write_file("owner.txt", halving_decks)
     _ = answer("span 1\n12 8 8 0 0 0")
     _ = answer("span 1\n12 8 0 0 0 8", second_day)
-    between = "bridge --date 2000-01-01 --owner owner.txt"
+    between = with_owner(on_day("2000-01-01"))
 
     expect run_command(between).stdout
       == "Session of 2000-01-01, starting from 1 note of 1999-05-04.\n"
     expect answer("rollup", between).starts_with("Span 1: health index 100.0\n")
-    expect answer("forecast", between) == answer("forecast", with_owner)
+    expect answer("forecast", between) == answer("forecast", with_owner(first_day))
     expect run_command(between, input: "span 2\n12 1 1 0 0 0").exit_code == 1
     expect read_file("bridge/2000-01-01.json") is none
   })
@@ -404,11 +419,10 @@ test "a session is damaged if a note in it is dated after it" with scenarios {
     ])
     damaged = read_file("bridge/2024-01-01.json")
 
-    expect run_command("bridge --date 2024-06-01", input: "rollup\nspan 3\n12 1 1 0 0 0")
-      == CommandResult {
-        exit_code: 2,
-        stderr: "rollup: the session file 2024-01-01.json is damaged: a note is dated after the session\n",
-      }
+    expect run_command(recent_day, input: "rollup\nspan 3\n12 1 1 0 0 0") == CommandResult {
+      exit_code: 2,
+      stderr: "rollup: the session file 2024-01-01.json is damaged: a note is dated after the session\n",
+    }
 
     expect read_file("bridge/2024-01-01.json") == damaged
   })
@@ -417,7 +431,7 @@ test "a session is damaged if a note in it is dated after it" with scenarios {
 test "a span that was saved with a # in its name can be chosen and changed" with scenarios {
   with_tool(() => {
     write_session("2024-01-01", [SavedDeck { span: "Pier # 3", entered: "2024-01-01", good: 10 }])
-    expect printed_on("2024-06-01", "span pier # 3\n12 10 7 3 0 0\n") == """
+    expect printed("span pier # 3\n12 10 7 3 0 0\n", recent_day) == """
         Session of 2024-06-01, starting from 1 note of 2024-01-01.
         Span Pier # 3
           12 concrete-deck, 10 m2: good 10, fair 0, poor 0, severe 0 (from 2024-01-01)
@@ -427,7 +441,7 @@ test "a span that was saved with a # in its name can be chosen and changed" with
         """
 
     // Its only note can be swapped for another, too.
-    expect printed_on("2024-06-01", "span pier # 03\nremove 12\n13 10 7 3 0 0\nspan")
+    expect printed("span pier # 03\nremove 12\n13 10 7 3 0 0\nspan", recent_day)
       .ends_with("severe 0\nSpan Pier # 3\n")
   })
 }
@@ -474,7 +488,7 @@ fn send(app: HostProcess, lines: Str, expected: Str) {
 test "two inspectors who start one span in different cases share it" with scenarios {
   with_tool(() => {
     write_file("owner.txt", halving_decks)
-    app = start_command(with_owner)
+    app = start_command(with_owner(first_day))
     send(app, "span north\n", "Span north has no notes yet.\n")
     _ = answer("span North\n12 9 9 0 0 0\n310 4 4 0 0 0")
 
@@ -499,12 +513,11 @@ test "a run stops at an entry that it can't save, and doesn't confirm it" with s
   })
 }
 
-const with_owner = "{first_day} --owner owner.txt"
-
 test "the owner's importance weights the index" with scenarios {
   with_tool(() => {
     write_file("owner.txt", "importance 310 8\n")
-    expect answer(two_spans + "rollup", with_owner).contains("Whole bridge: health index 77.7\n")
+    expect answer(two_spans + "rollup", with_owner(first_day))
+      .contains("Whole bridge: health index 77.7\n")
   })
 }
 
@@ -512,19 +525,18 @@ test "a carriage return alone ends a line, in the input and in the owner's file"
   with_tool(() => {
     write_file("owner.txt", "# ours\rimportance 330 8\r")
     input = "# notes\rspan 1\r\n12 10 10 0 0 0\r330 10 0 0 0 10\n107 5 4 0 0 0\rhistory\r"
-    expect run_command("bridge --date 2024-06-01 --owner owner.txt", input: input)
-      == CommandResult {
-        exit_code: 1,
-        stdout: """
-          Session of 2024-06-01, the first for this bridge.
-          Span 1 has no notes yet.
-          Span 1: 12 concrete-deck, 10 m2: good 10, fair 0, poor 0, severe 0
-          Span 1: 330 metal-railing, 10 m: good 0, fair 0, poor 0, severe 10
-          2024-06-01  health index 50.0, 2 notes, 2 entered that day
+    expect run_command(with_owner(recent_day), input: input) == CommandResult {
+      exit_code: 1,
+      stdout: """
+        Session of 2024-06-01, the first for this bridge.
+        Span 1 has no notes yet.
+        Span 1: 12 concrete-deck, 10 m2: good 10, fair 0, poor 0, severe 0
+        Span 1: 330 metal-railing, 10 m: good 0, fair 0, poor 0, severe 10
+        2024-06-01  health index 50.0, 2 notes, 2 entered that day
 
-          """,
-        stderr: "rollup: line 5: the states sum to 4, which is 1 short of the total 5\n",
-      }
+        """,
+      stderr: "rollup: line 5: the states sum to 4, which is 1 short of the total 5\n",
+    }
   })
 }
 
@@ -541,11 +553,11 @@ test "a line is answered at its carriage return, and a line feed that comes late
 
 test "a bad or missing owner's file stops the program before any entry" with scenarios {
   with_tool(() => {
-    expect run_command(with_owner, input: two_spans)
+    expect run_command(with_owner(first_day), input: two_spans)
       == CommandResult { exit_code: 2, stderr: "rollup: \"owner.txt\": no such file or folder\n" }
 
     write_file("owner.txt", "table 12\n1000 0 0 0\n0 1000 0 0\n0 0 1000 0\n1000 0 0 0\n")
-    expect run_command(with_owner, input: two_spans) == CommandResult {
+    expect run_command(with_owner(first_day), input: two_spans) == CommandResult {
       exit_code: 2,
       stderr: "rollup: the owner's file, line 5: the row for severe moves quantity to a better state\n",
     }
@@ -574,7 +586,7 @@ test "the bridge's forecast starts from the last session, and names each deck's 
     _ = answer(
       "span 3\n12 20 0 0 0 20\nspan 1\n310 8 4 2 2 0\n12 80 80 0 0 0\nspan 2\n12 8 4 4 0 0"
     )
-    expect answer("years 2\nforecast", "{second_day} --owner owner.txt") == """
+    expect answer("years 2\nforecast", with_owner(second_day)) == """
         Forecasts now look 2 years ahead.
         Whole bridge, from the session of 1999-05-04
         Element                        Year   Total   Good   Fair   Poor  Severe  Health
@@ -598,7 +610,7 @@ test "the bridge's forecast starts from the last session, and names each deck's 
 test "one element is forecast year by year" with scenarios {
   with_tool(() => {
     write_file("owner.txt", halving_decks)
-    expect answer(two_spans + "span 1\nyears 1\nforecast 12", with_owner).ends_with("""
+    expect answer(two_spans + "span 1\nyears 1\nforecast 12", with_owner(first_day)).ends_with("""
         Span 1: 12 concrete-deck, from the session of 1999-05-04
         Year  Unit   Total    Good    Fair   Poor  Severe  Health
         1999  m2    300.00  240.00   60.00   0.00    0.00    93.3
@@ -622,12 +634,12 @@ test "unless they're set, the trigger is 60 and a forecast looks 30 years ahead"
     write_file("owner.txt", halving_decks.replace("trigger 70", ""))
     _ = answer("span 1\n12 80 80 0 0 0\nyears 2")
 
-    bridge = answer("forecast", with_owner)
+    bridge = answer("forecast", with_owner(first_day))
     expect column(bridge, "Severe", 6) == ["1999", "2009", "2019", "2029"]
     expect column(bridge, "Health index", 1)
       == ["1999", "2004", "2009", "2014", "2019", "2024", "2029"]
     expect bridge.ends_with("12 concrete-deck falls below the repair trigger of 60.0 in 2002\n")
-    expect answer("span 1\nforecast 12", with_owner).ends_with("""
+    expect answer("span 1\nforecast 12", with_owner(first_day)).ends_with("""
         2029  m2    80.00   0.00   0.00   0.00   80.00     0.0
         Span 1: 12 concrete-deck falls below the repair trigger of 60.0 in 2002
 
@@ -639,7 +651,7 @@ test "every index that's printed uses the owner's importance" with scenarios {
   with_tool(() => {
     _ = answer("span 1\n12 80 80 0 0 0\n310 8 0 0 0 8")
     write_file("owner.txt", "importance 12 1\nimportance 310 3\n{halving_decks}")
-    later = "{second_day} --owner owner.txt"
+    later = with_owner(second_day)
 
     // The deck is a quarter of the weight. By default it would be two thirds.
     rollup = answer(each("rollup", "rollup 1999-05-04"), later)
@@ -656,7 +668,7 @@ test "both kinds of forecast say what was carried over, and age it" with scenari
     write_file("owner.txt", halving_decks)
     _ = answer("span 1\n12 80 80 0 0 0\n310 8 8 0 0 0")
     _ = answer("span 1\n310 8 4 4 0 0\nspan 2\n310 2 2 0 0 0", second_day)
-    later = "bridge --date 2005-01-01 --owner owner.txt"
+    later = with_owner(on_day("2005-01-01"))
 
     expect answer("forecast", later).ends_with("""
         Span 1: 12 concrete-deck falls below the repair trigger of 70.0 in 2001
@@ -680,33 +692,16 @@ test "both kinds of forecast say what was carried over, and age it" with scenari
     // The bearings were entered again, and have no repair year.
     expect answer("span 1\nyears 1\nforecast 310", later)
       .ends_with("2002  each   8.00  4.00  4.00  0.00    0.00    83.3\n")
-    expect not answer("forecast", with_owner).contains("carried over")
+    expect not answer("forecast", with_owner(first_day)).contains("carried over")
   })
-}
-
-// A tenth of each state moves on each year.
-const tenth_a_year = """
-    trigger 92
-    table 12 330
-    900 100 0 0
-    0 900 100 0
-    0 0 900 100
-    0 0 0 1000
-    """
-
-// Runs these lines on this date, none of which may be refused, and returns all that's printed.
-fn printed_on(date: Str, input: Str) -> Text {
-  write_file("owner.txt", tenth_a_year)
-  outcome = run_command("bridge --date {date} --owner owner.txt", input: input)
-  expect outcome.stderr == ""
-  expect outcome.exit_code == 0
-  outcome.stdout
 }
 
 test "an old note is worn up to the latest session, and its own forecast starts in its own year"
     with scenarios {
   with_tool(() => {
-    expect printed_on("2020-06-01", "span 1\n12 10000 10000 0 0 0\nyears 3\nforecast\n") == """
+    write_file("owner.txt", "trigger 92\n{tenth_a_year("12 330")}")
+    first = "span 1\n12 10000 10000 0 0 0\nyears 3\nforecast\n"
+    expect printed(first, with_owner(on_day("2020-06-01"))) == """
         Session of 2020-06-01, the first for this bridge.
         Span 1 has no notes yet.
         Span 1: 12 concrete-deck, 10000 m2: good 10000, fair 0, poor 0, severe 0
@@ -724,8 +719,8 @@ test "an old note is worn up to the latest session, and its own forecast starts 
 
         """
 
-    input = "span 1\n330 100 100 0 0 0\nyears 2\nforecast\nforecast 12\nhistory\n"
-    expect printed_on("2024-03-01", input) == """
+    second = "span 1\n330 100 100 0 0 0\nyears 2\nforecast\nforecast 12\nhistory\n"
+    expect printed(second, with_owner(on_day("2024-03-01"))) == """
         Session of 2024-03-01, starting from 1 note of 2020-06-01.
         Span 1
           12 concrete-deck, 10000 m2: good 10000, fair 0, poor 0, severe 0 (from 2020-06-01)
@@ -772,7 +767,8 @@ test "December 31 to January 1 is a year, and only a deck as entered is already 
       SavedDeck { span: "2", entered: "2022-05-01", good: 0, fair: 1000 },
       SavedDeck { span: "3", entered: "2024-01-01", good: 1000 },
     ])
-    expect printed_on("2026-08-01", "years 1\nforecast\n") == """
+    write_file("owner.txt", "trigger 92\n{tenth_a_year("12 330")}")
+    expect printed("years 1\nforecast\n", with_owner(on_day("2026-08-01"))) == """
         Session of 2026-08-01, starting from 3 notes of 2024-01-01.
         Forecasts now look 1 year ahead.
         Whole bridge, from the session of 2024-01-01
@@ -801,7 +797,8 @@ test "January 1 to December 31 doesn't age a note" with scenarios {
       SavedDeck { span: "1", entered: "2024-01-01", good: 800, fair: 200 },
       SavedDeck { span: "2", entered: "2024-12-31", good: 1000 },
     ])
-    expect printed_on("2024-12-31", "years 1\nforecast\n") == """
+    write_file("owner.txt", "trigger 92\n{tenth_a_year("12 330")}")
+    expect printed("years 1\nforecast\n", with_owner(on_day("2024-12-31"))) == """
         Session of 2024-12-31, starting from 2 notes of 2024-12-31.
         Forecasts now look 1 year ahead.
         Whole bridge, from the session of 2024-12-31
@@ -828,9 +825,9 @@ const sample_owner: Str = embed "../example/owner.txt"
 test "entering a railing ten years on doesn't put off a deck's repair" with scenarios {
   with_tool(() => {
     write_file("owner.txt", sample_owner)
-    _ = answer(sample_notes, "bridge --date 2017-05-04")
+    _ = answer(sample_notes, on_day("2017-05-04"))
     input = each("forecast", "span 2\nforecast 12")
-    later = "bridge --date 2027-01-07 --owner owner.txt"
+    later = with_owner(on_day("2027-01-07"))
     expect answer(input, later)
       .contains("Span 2: 12 concrete-deck falls below the repair trigger of 70.0 in 2024\n")
 
@@ -849,39 +846,22 @@ test "every kind of deck has a repair year, and nothing else has" with scenarios
     _ = answer("span 1\n" + codes.map(code => "{code} 1 1 0 0 0\n").join(""))
 
     input = each("forecast", "span 1\n" + codes.map(code => "forecast {code}\n").join(""))
-    printed = answer("years 1\n{input}", with_owner)
-    due = printed.lines().filter(line => line.contains("repair trigger"))
+    report = answer("years 1\n{input}", with_owner(first_day))
+    due = report.lines().filter(line => line.contains("repair trigger"))
     expect due.filter_map(line => (try line.words().get(2)).to_int())
       == [12, 13, 15, 16, 28, 29, 30, 31, 38, 54, 60]
     expect due.all(line => line.ends_with("falls below the repair trigger of 60.0 in 2000"))
   })
 }
 
-const tenth_a_year_for_all = """
-    table 12 107 300 310 330
-    900 100 0 0
-    0 900 100 0
-    0 0 900 100
-    0 0 0 1000
-    """
-
-// Saves these entries as this date's session.
-fn enter_on(date: Str, input: Str) { _ = answer(input, "bridge --date {date}") }
-
-// Runs these lines on this date, with these settings above the tables in the owner's file.
-fn run_with(settings: Str, date: Str, input: Str) -> CommandResult {
-  write_file("owner.txt", "{settings}\n{tenth_a_year_for_all}")
-  run_command("bridge --date {date} --owner owner.txt", input: input)
-}
-
 test "an element with its own trigger has a repair line in both forecasts" with scenarios {
   with_tool(() => {
-    enter_on("2024-06-01", "span 2\n12 1000 0 1000 0 0")
-    enter_on("2024-06-01", "span 1\n330 100 100 0 0 0\n300 100 100 0 0 0\n12 1000 1000 0 0 0")
+    _ = answer("span 2\n12 1000 0 1000 0 0", recent_day)
+    _ = answer("span 1\n330 100 100 0 0 0\n300 100 100 0 0 0\n12 1000 1000 0 0 0", recent_day)
     settings = "trigger 12 65\ntrigger 300 95\ntrigger 99"
     input = "years 2\nforecast\nspan 1\nforecast 300\n"
-    expect run_with(settings, "2024-06-01", input) == CommandResult {
-      stdout: """
+    write_file("owner.txt", "{settings}\n{tenth_a_year()}")
+    expect printed(input, with_owner(recent_day)) == """
         Session of 2024-06-01, starting from 4 notes of 2024-06-01.
         Forecasts now look 2 years ahead.
         Whole bridge, from the session of 2024-06-01
@@ -911,15 +891,15 @@ test "an element with its own trigger has a repair line in both forecasts" with 
         2026  m     100.00   81.00  18.00  1.00    0.00    93.3
         Span 1: 300 strip-seal-joint falls below the repair trigger of 95.0 in 2026
 
-        """,
-    }
+        """
   })
 }
 
 test "a second cost for one element stops the program" with scenarios {
   with_tool(() => {
     settings = "trigger 12 70\ncost 12 1 2 3\ncost concrete-deck 1 2 4"
-    expect run_with(settings, "2024-06-01", "plan\n") == CommandResult {
+    write_file("owner.txt", "{settings}\n{tenth_a_year()}")
+    expect run_command(with_owner(recent_day), input: "plan\n") == CommandResult {
       exit_code: 2,
       stderr: "rollup: the owner's file, line 3: 12 concrete-deck already has a cost\n",
     }
@@ -944,9 +924,9 @@ const deck_and_railing = "span 1\n12 1000 1000 0 0 0\n330 100 100 0 0 0"
 
 test "a plan with no limit repairs a note whenever it falls due" with scenarios {
   with_tool(() => {
-    enter_on("2024-03-01", deck_and_railing)
-    expect run_with(deck_prices, "2024-03-01", "years 9\nplan\n") == CommandResult {
-      stdout: """
+    _ = answer(deck_and_railing, on_day("2024-03-01"))
+    write_file("owner.txt", "{deck_prices}\n{tenth_a_year()}")
+    expect printed("years 9\nplan\n", with_owner(on_day("2024-03-01"))) == """
         Session of 2024-03-01, starting from 2 notes of 2024-03-01.
         Forecasts now look 9 years ahead.
         Repair plan from 2024 to 2033, with no limit
@@ -962,20 +942,19 @@ test "a plan with no limit repairs a note whenever it falls due" with scenarios 
 
         No cost is given for 330 metal-railing
 
-        """,
-    }
+        """
   })
 }
 
 test "a plan goes by the owner's importance, triggers and prices" with scenarios {
   with_tool(() => {
-    enter_on(
-      "2024-06-01",
+    _ = answer(
       "span 1\n107 10 0 10 0 0\n330 10 0 5 5 0\n310 8 8 0 0 0\n300 10 10 0 0 0",
+      recent_day,
     )
     settings = "trigger 107 70\nimportance 330 11\ncost 107 1.24 0 0\ncost 330 0.25 0.25 0"
-    expect run_with(settings, "2024-06-01", "years 1\nplan\n") == CommandResult {
-      stdout: """
+    write_file("owner.txt", "{settings}\n{tenth_a_year()}")
+    expect printed("years 1\nplan\n", with_owner(recent_day)) == """
         Session of 2024-06-01, starting from 4 notes of 2024-06-01.
         Forecasts now look 1 year ahead.
         Repair plan from 2024 to 2025, with no limit
@@ -990,17 +969,16 @@ test "a plan goes by the owner's importance, triggers and prices" with scenarios
 
         No cost is given for 300 strip-seal-joint, 310 elastomeric-bearing
 
-        """,
-    }
+        """
   })
 }
 
 test "a plan starts in the year of the run, and saves up for a repair" with scenarios {
   with_tool(() => {
-    enter_on("2024-03-01", deck_and_railing)
+    _ = answer(deck_and_railing, on_day("2024-03-01"))
     input = "years 5\nplan 3000\nplan 0\nhistory\n"
-    expect run_with(deck_prices, "2026-12-31", input) == CommandResult {
-      stdout: """
+    write_file("owner.txt", "{deck_prices}\n{tenth_a_year()}")
+    expect printed(input, with_owner(on_day("2026-12-31"))) == """
         Session of 2026-12-31, starting from 2 notes of 2024-03-01.
         Forecasts now look 5 years ahead.
         Repair plan from 2026 to 2031, with 3000 a year
@@ -1024,18 +1002,17 @@ test "a plan starts in the year of the run, and saves up for a repair" with scen
         No cost is given for 330 metal-railing
         2024-03-01  health index 100.0, 2 notes, 2 entered that day
 
-        """,
-    }
+        """
   })
 }
 
 test "a note may be due from before the plan, and again after its repair" with scenarios {
   with_tool(() => {
-    enter_on("2018-05-01", "span 1\n12 1000 1000 0 0 0")
-    enter_on("2022-05-01", "span 1\n300 10 0 10 0 0")
+    _ = answer("span 1\n12 1000 1000 0 0 0", on_day("2018-05-01"))
+    _ = answer("span 1\n300 10 0 10 0 0", on_day("2022-05-01"))
     settings = "{deck_prices}\ntrigger 300 70\ncost strip-seal-joint 20.25 100 300"
-    expect run_with(settings, "2024-01-01", "years 6\nplan 9000\n") == CommandResult {
-      stdout: """
+    write_file("owner.txt", "{settings}\n{tenth_a_year()}")
+    expect printed("years 6\nplan 9000\n", with_owner(on_day("2024-01-01"))) == """
         Session of 2024-01-01, starting from 2 notes of 2022-05-01.
         Forecasts now look 6 years ahead.
         Repair plan from 2024 to 2030, with 9000 a year
@@ -1050,21 +1027,20 @@ test "a note may be due from before the plan, and again after its repair" with s
         2029             60.1          96.7
         2030             57.1          93.3
 
-        """,
-    }
+        """
   })
 }
 
 test "due notes are tried by importance, then health, then span" with scenarios {
   with_tool(() => {
-    enter_on(
-      "2024-06-01",
+    _ = answer(
       "span 11\n12 100 0 50 50 0\n107 100 0 100 0 0\nspan 10\n12 100 0 100 0 0",
+      recent_day,
     )
-    enter_on("2024-06-01", "span 2\n12 100 0 100 0 0\n310 4 0 0 0 4")
+    _ = answer("span 2\n12 100 0 100 0 0\n310 4 0 0 0 4", recent_day)
     settings = "trigger 70\ncost 12 1 1 1\ncost 107 1 1 1\ncost 310 25 25 25"
-    expect run_with(settings, "2024-06-01", "years 1\nplan 100\nplan 150\n") == CommandResult {
-      stdout: """
+    write_file("owner.txt", "{settings}\n{tenth_a_year()}")
+    expect printed("years 1\nplan 100\nplan 150\n", with_owner(recent_day)) == """
         Session of 2024-06-01, starting from 5 notes of 2024-06-01.
         Forecasts now look 1 year ahead.
         Repair plan from 2024 to 2025, with 100 a year
@@ -1094,8 +1070,7 @@ test "due notes are tried by importance, then health, then span" with scenarios 
         Span 10: 12 concrete-deck is still waiting in 2025, due in 2024, cost 100
         Span 2: 310 elastomeric-bearing is still waiting in 2025, due in 2024, cost 100
 
-        """,
-    }
+        """
   })
 }
 
@@ -1103,7 +1078,8 @@ test "a plan is refused if nothing on the bridge has a cost, or the budget is ba
   with_tool(() => {
     budgets = "plan -1\nplan 10.5\nplan 1000000000001\nplan 5 5\n"
     input = "plan\nspan 1\n12 10 10 0 0 0\nplan\n{budgets}"
-    expect run_with("cost 107 1 2 3", "2024-06-01", input) == CommandResult {
+    write_file("owner.txt", "cost 107 1 2 3\n{tenth_a_year()}")
+    expect run_command(with_owner(recent_day), input: input) == CommandResult {
       exit_code: 1,
       stdout: """
         Session of 2024-06-01, the first for this bridge.
@@ -1128,22 +1104,23 @@ test "without a note or a table, a plan is answered as a forecast is" with scena
   with_tool(() => {
     expect answer("plan") == "There are no notes yet.\n"
     _ = answer(two_spans)
-    write_file("owner.txt", each("", "cost 12 1 2 3", "cost 12 1 2 3\n{tenth_a_year}"))
-    refused = run_command(with_owner, input: "plan")
+    write_file("owner.txt", each("", "cost 12 1 2 3", "cost 12 1 2 3\n{tenth_a_year("12 330")}"))
+    refused = run_command(with_owner(first_day), input: "plan")
     expect refused.stderr.contains("there's no transition table for ")
-    expect refused == run_command(with_owner, input: "forecast")
+    expect refused == run_command(with_owner(first_day), input: "forecast")
   })
 }
 
 test "a plan saves nothing, and a forecast after it assumes no repairs" with scenarios {
   with_tool(() => {
-    enter_on("2024-03-01", deck_and_railing)
+    _ = answer(deck_and_railing, on_day("2024-03-01"))
     saved = read_file("bridge/2024-03-01.json")
     others = "forecast\nrollup\nhistory"
-    before = run_with(deck_prices, "2026-12-31", others).stdout
-    after = run_with(deck_prices, "2026-12-31", "plan\n{others}").stdout
+    write_file("owner.txt", "{deck_prices}\n{tenth_a_year()}")
+    before = answer(others, with_owner(on_day("2026-12-31")))
+    after = answer("plan\n{others}", with_owner(on_day("2026-12-31")))
     expect after.contains("Total cost: 48688\n")
-    expect after.ends_with(before.cut('\n').1 else panic("there's a greeting"))
+    expect after.ends_with(before)
     expect read_file("bridge/2024-03-01.json") == saved
     expect read_file("bridge/2026-12-31.json") is none
   })
@@ -1159,7 +1136,7 @@ test "percentages are confirmed, saved and reported as quantities" with scenario
         330 60.5 0 0 0 100%
         rollup
         """
-    expect printed_on("2024-06-01", first) == """
+    expect printed(first, recent_day) == """
         Session of 2024-06-01, the first for this bridge.
         Span 1 has no notes yet.
         Span 1: 12 concrete-deck, 320 m2: good 224, fair 80, poor 16, severe 0
@@ -1182,7 +1159,7 @@ test "percentages are confirmed, saved and reported as quantities" with scenario
 
         """
 
-    write_file("owner.txt", "table 12\n900 100 0 0\n0 900 100 0\n0 0 900 100\n0 0 0 1000\n")
+    write_file("owner.txt", tenth_a_year("12"))
     second = """
         span 1
         12 320 40.25% 39.75% 20% 0
@@ -1190,7 +1167,7 @@ test "percentages are confirmed, saved and reported as quantities" with scenario
         forecast 12
         history
         """
-    expect answer(second, "bridge --date 2026-06-01 --owner owner.txt") == """
+    expect answer(second, with_owner(on_day("2026-06-01"))) == """
         Span 1
           12 concrete-deck, 320 m2: good 224, fair 80, poor 16, severe 0 (from 2024-06-01)
           107 steel-girder, 120 m: good 100, fair 20, poor 0, severe 0 (from 2024-06-01)
@@ -1256,7 +1233,7 @@ test "percentages that are short of 100 are refused, and the span stays chosen" 
         12 320 70% 20% 5% 0%
         12 320 70% 25% 5% 0%
         """
-    expect run_command("bridge --date 2024-06-01", input: input) == CommandResult {
+    expect run_command(recent_day, input: input) == CommandResult {
       exit_code: 1,
       stdout: """
         Session of 2024-06-01, the first for this bridge.
@@ -1281,7 +1258,7 @@ test "percentages that are over 100 leave the note as it was" with scenarios {
         107 50 50 0 0 0
         history
         """
-    expect run_command("bridge --date 2024-06-01", input: input) == CommandResult {
+    expect run_command(recent_day, input: input) == CommandResult {
       exit_code: 1,
       stdout: """
         Session of 2024-06-01, the first for this bridge.
@@ -1306,7 +1283,7 @@ test "a mix of percentages and quantities is refused" with scenarios {
         12 100 70% 30 0 0
         history
         """
-    expect run_command("bridge --date 2024-06-01", input: input) == CommandResult {
+    expect run_command(recent_day, input: input) == CommandResult {
       exit_code: 1,
       stdout: """
         Session of 2024-06-01, the first for this bridge.
@@ -1337,7 +1314,7 @@ test "anything else with a % is refused" with scenarios {
         310 7.5 100% 0 0 0
         history
         """
-    expect run_command("bridge --date 2024-06-01", input: input) == CommandResult {
+    expect run_command(recent_day, input: input) == CommandResult {
       exit_code: 1,
       stdout: """
         Session of 2024-06-01, the first for this bridge.
@@ -1656,12 +1633,13 @@ test "however lines end, the answers and the line numbers are the same" (
     input = sample_notes + "\n\n12 9 8 0 0 0\nrollup\nforecast\nremove 13"
     policy = sample_owner + if has_bad_owner { "\n\ntrigger 50" } else { "" }
     write_file("owner.txt", policy)
-    expected = run_command("plain --date 1999-05-04 --owner owner.txt", input: input)
+    expected = run_command(with_owner("plain --date 1999-05-04"), input: input)
     expect expected.exit_code == if has_bad_owner { 2 } else { 1 }
 
     mark = if has_byte_order_mark { "\u{feff}" } else { "" }
     write_file("owner.txt", mark + with_endings(policy, endings))
-    expect run_command(with_owner, input: mark + with_endings(input, endings)) == expected
+    expect run_command(with_owner(first_day), input: mark + with_endings(input, endings))
+      == expected
   })
 }
 
@@ -1673,7 +1651,7 @@ test "across runs and sessions, the notes are the last ones entered" (steps: Ste
   with_tool(() => {
     var model = Map<(SpanName, Bool), Text>(), year = 1990
     for step in steps {
-      arguments = "bridge --date {year}-01-01"
+      arguments = on_day("{year}-01-01")
       match step {
         :next_year => year += 1
         :enter(span, is_deck, fair) => {
@@ -1702,7 +1680,7 @@ test "across runs and sessions, the notes are the last ones entered" (steps: Ste
         "Span {span}\n{lines}"
       }
 
-      expect answer("span {span}", "bridge --date 2010-01-01") == expected
+      expect answer("span {span}", on_day("2010-01-01")) == expected
     }
   })
 }
@@ -1740,13 +1718,13 @@ test "whenever other notes come and go, a deck keeps its quantities and its repa
     var year = 1970
     alone = answer(
       "span 1\n12 300 {300 - Int(fair)} {fair} 0 0\nyears 80\nforecast 12",
-      "bridge --date {year}-06-01 --owner owner.txt",
+      with_owner(on_day("{year}-06-01")),
     )
     quantities = Map.of_pairs(first_rows(alone))
 
     for visit in visits {
       year += visit.years_on
-      arguments = "bridge --date {year}-06-01 --owner owner.txt"
+      arguments = with_owner(on_day("{year}-06-01"))
       code = if visit.is_deck { 38 } else { 330 }
       entry = "{code} 300 {300 - Int(visit.fair)} {visit.fair} 0 0"
       _ = run_command(
@@ -1808,7 +1786,7 @@ test "a second piped entry on one element is refused, and a later run can replac
         quit
         107 10 10 0 0 0
         """
-    expect printed_on("2024-06-01", later) == """
+    expect printed(later, recent_day) == """
         Session of 2024-06-01, starting from 2 notes of 2024-06-01.
         Span 1
           330 metal-railing, 60 m: good 0, fair 0, poor 0, severe 60
@@ -1915,20 +1893,20 @@ const after_today = "That session is dated after today, so the notes can't be ch
 test "an inspection from a time zone that's a day ahead isn't left out" with scenarios {
   with_tool(() => {
     write_file("owner.txt", sample_owner)
-    enter_on("2020-05-04", sample_notes)
+    _ = answer(sample_notes, on_day("2020-05-04"))
     _ = answer("span 1\n12 320.5 0 0 0 100%", "TZ=EAST-14 bridge")
 
-    printed = answer("rollup\nforecast", "TZ=WEST12 bridge --owner owner.txt")
-    expect printed.contains("Whole bridge: health index 78.9\n")
-    expect printed.contains("Span 1: 12 concrete-deck is already below the repair trigger")
-    expect printed.starts_with(after_today)
+    report = answer("rollup\nforecast", with_owner("TZ=WEST12 bridge"))
+    expect report.contains("Whole bridge: health index 78.9\n")
+    expect report.contains("Span 1: 12 concrete-deck is already below the repair trigger")
+    expect report.starts_with(after_today)
   })
 }
 
 test "a session after today is shown and can't be changed, and an earlier --date is as it was"
     with scenarios {
   with_tool(() => {
-    enter_on("2020-05-04", "span 1\n12 100 100 0 0 0")
+    _ = answer("span 1\n12 100 100 0 0 0", on_day("2020-05-04"))
     write_file(
       "bridge/2099-01-01.json",
       `
@@ -1937,10 +1915,10 @@ test "a session after today is shown and can't be changed, and an earlier --date
         }}]}
         `,
     )
-    write_file("owner.txt", "trigger 70\ncost 12 1 2 3\n{tenth_a_year_for_all}")
+    write_file("owner.txt", "trigger 70\ncost 12 1 2 3\n{tenth_a_year()}")
 
     input = "rollup\nyears 1\nforecast\nplan\nspan 1\n12 100 100 0 0 0\nremove 12\nhistory\n"
-    expect run_command("bridge --owner owner.txt", input: input) == CommandResult {
+    expect run_command(with_owner("bridge"), input: input) == CommandResult {
       exit_code: 1,
       stdout: """
         Session of 2099-01-01, starting from 1 note of 2099-01-01.
@@ -1984,7 +1962,7 @@ test "a session after today is shown and can't be changed, and an earlier --date
         """,
     }
 
-    expect printed_on("2024-06-01", "span 1\nhistory\n") == """
+    expect printed("span 1\nhistory\n", recent_day) == """
         Session of 2024-06-01, starting from 1 note of 2020-05-04.
         Span 1
           12 concrete-deck, 100 m2: good 100, fair 0, poor 0, severe 0 (from 2020-05-04)
@@ -2012,7 +1990,7 @@ test "with no --date, a run starts from the newest session, and changes none aft
   is_west: Bool,
 ) with scenarios {
   with_tool(() => {
-    write_file("owner.txt", "cost 12 1 2 3\n{tenth_a_year}")
+    write_file("owner.txt", "cost 12 1 2 3\n{tenth_a_year("12 330")}")
     for day in days {
       write_session(day.date, [SavedDeck { span: day.name, entered: day.date, good: 9 }])
     }
@@ -2020,16 +1998,16 @@ test "with no --date, a run starts from the newest session, and changes none aft
     newest = days.max_by(day => Int(day)) else panic("there's a session")
     (zone_rule, today) = if is_west { ("WEST12", "2027-02-28") } else { ("UTC", "2027-03-01") }
     date = max(newest.date, today)
-    arguments = "TZ={zone_rule} bridge --owner owner.txt"
+    arguments = with_owner("TZ={zone_rule} bridge")
 
     expect run_command(arguments, input: "span").stdout
       == "Session of {date}, starting from 1 note of {newest.date}.\n"
         + (if date == today { "" } else { after_today })
         + "Span {newest.name}\n"
-    printed = answer("rollup\nforecast\nplan", arguments)
-    expect printed.contains("Span {newest.name}: health index 100.0\n")
-    expect printed.contains("Whole bridge, from the session of {newest.date}\n")
-    expect printed.contains("Repair plan from {date[..4]} ")
+    report = answer("rollup\nforecast\nplan", arguments)
+    expect report.contains("Span {newest.name}: health index 100.0\n")
+    expect report.contains("Whole bridge, from the session of {newest.date}\n")
+    expect report.contains("Repair plan from {date[..4]} ")
 
     before = SessionDay.all.map(day => read_file("bridge/{day.date}.json"))
     changes = "12 9 0 0 0 9\nremove 12\nspan {newest.name}\n12 9 0 0 0 9\nremove 12\nremove 13"
@@ -2049,7 +2027,7 @@ test "a session after today is read as on its own date, and only a run from then
   with_tool(() => {
     write_file("owner.txt", sample_owner)
     _ = answer(sample_notes, "TZ=EAST-14 bridge")
-    west = "TZ=WEST12 bridge --owner owner.txt"
+    west = with_owner("TZ=WEST12 bridge")
     reports = "span 1\nrollup\nforecast\nforecast 12\nplan\nhistory"
     early = answer(reports, west)
     app = start_command(west, has_terminal: true)
@@ -2146,16 +2124,15 @@ test "a span that was saved with an entry in its name can be chosen and changed"
         }}]}
         `,
     )
-    expect printed_on("2024-06-01", "span 2 12 320 224 80 16 0\n107 10 7 3 0 0\nremove 107\n")
-      == """
-          Session of 2024-06-01, starting from 1 note of 2024-01-01.
-          Span 2 12 320 224 80 16 0
-            107 steel-girder, 10 m: good 10, fair 0, poor 0, severe 0 (from 2024-01-01)
-          Span 2 12 320 224 80 16 0: 107 steel-girder, 10 m: good 7, fair 3, poor 0, severe 0
-            was 10 m: good 10, fair 0, poor 0, severe 0
-          Span 2 12 320 224 80 16 0: removed 107 steel-girder
+    expect printed("span 2 12 320 224 80 16 0\n107 10 7 3 0 0\nremove 107\n", recent_day) == """
+        Session of 2024-06-01, starting from 1 note of 2024-01-01.
+        Span 2 12 320 224 80 16 0
+          107 steel-girder, 10 m: good 10, fair 0, poor 0, severe 0 (from 2024-01-01)
+        Span 2 12 320 224 80 16 0: 107 steel-girder, 10 m: good 7, fair 3, poor 0, severe 0
+          was 10 m: good 10, fair 0, poor 0, severe 0
+        Span 2 12 320 224 80 16 0: removed 107 steel-girder
 
-          """
+        """
   })
 }
 
