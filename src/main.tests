@@ -6,7 +6,7 @@ import server/scenarios {
   HostProcess, becomes_true, start_command, CommandResult, check_all_or_nothing, check_concurrent,
   read_file, run_command, write_file,
 }
-import ./elements
+import ./elements { Element }
 
 const first_day = "bridge --date 1999-05-04"
 const second_day = "bridge --date 2001-06-01"
@@ -35,6 +35,27 @@ fn answer(input: Str, arguments: Str = first_day) -> Text {
 // An owner's table for these elements, by which a tenth of each state moves on each year.
 fn tenth_a_year(codes: Str = "12 107 300 310 330") -> Text {
   "table {codes}\n900 100 0 0\n0 900 100 0\n0 0 900 100\n0 0 0 1000\n"
+}
+
+// A note that has nothing poor.
+data SavedNote {
+  span: Text,
+  entered: Text,
+  element: Element = :concrete_deck,
+  good: Int = 0,
+  fair: Int = 0,
+  severe: Int = 0,
+}
+
+// Writes a session's file directly, so it can hold what the program would refuse to enter.
+fn write_session(date: Str, notes: [SavedNote]) {
+  written = notes.map(note => """
+      \{"span": {json.encode(note.span)}, "entered": "{note.entered}", "entry": \{
+        "element": "{note.element.name}", "total": {note.good + note.fair + note.severe},
+        "good": {note.good}, "fair": {note.fair}, "poor": 0, "severe": {note.severe}
+      }}
+      """)
+  write_file("bridge/{date}.json", `{"notes": [` + written.join(", ") + "]}")
 }
 
 test "find lists the matching codes" with scenarios {
@@ -337,7 +358,8 @@ test "a date between two sessions shows the earlier, and can change neither" wit
   })
 }
 
-// Files like this are already in use, so every later version has to read it.
+// Files like this are already in use, so every later version has to read it. It's written out, and
+// not made by `write_session`, so that it can't change along with that helper.
 const saved_session = `
   {"notes": [{
     "span": "Pier \"B\"",
@@ -398,24 +420,11 @@ test "a damaged session is reported, and never replaced" with scenarios {
   })
 }
 
-// A note on a concrete deck that has nothing poor or severe.
-data SavedDeck { span: Text, entered: Text, good: Int, fair: Int = 0 }
-
-fn write_session(date: Str, decks: [SavedDeck]) {
-  notes = decks.map(deck => """
-      \{"span": "{deck.span}", "entered": "{deck.entered}", "entry": \{
-        "element": "concrete_deck", "total": {deck.good + deck.fair},
-        "good": {deck.good}, "fair": {deck.fair}, "poor": 0, "severe": 0
-      }}
-      """)
-  write_file("bridge/{date}.json", `{"notes": [` + notes.join(", ") + "]}")
-}
-
 test "a session is damaged if a note in it is dated after it" with scenarios {
   with_tool(() => {
     write_session("2024-01-01", [
-      SavedDeck { span: "1", entered: "2024-01-01", good: 10 },
-      SavedDeck { span: "2", entered: each("2024-01-02", "2025-01-01", "9999-12-31"), good: 10 },
+      SavedNote { span: "1", entered: "2024-01-01", good: 10 },
+      SavedNote { span: "2", entered: each("2024-01-02", "2025-01-01", "9999-12-31"), good: 10 },
     ])
     damaged = read_file("bridge/2024-01-01.json")
 
@@ -430,7 +439,7 @@ test "a session is damaged if a note in it is dated after it" with scenarios {
 
 test "a span that was saved with a # in its name can be chosen and changed" with scenarios {
   with_tool(() => {
-    write_session("2024-01-01", [SavedDeck { span: "Pier # 3", entered: "2024-01-01", good: 10 }])
+    write_session("2024-01-01", [SavedNote { span: "Pier # 3", entered: "2024-01-01", good: 10 }])
     expect printed("span pier # 3\n12 10 7 3 0 0\n", recent_day) == """
         Session of 2024-06-01, starting from 1 note of 2024-01-01.
         Span Pier # 3
@@ -448,7 +457,7 @@ test "a span that was saved with a # in its name can be chosen and changed" with
 
 test "a saved span name is read exactly if typing it gives that name" (name: Text) with scenarios {
   with_tool(() => {
-    write_file("bridge/1999-05-04.json", saved_session.replace(`"Pier \"B\""`, json.encode(name)))
+    write_session("1999-05-04", [SavedNote { span: name, entered: "1998-07-09", good: 10 }])
     outcome = run_command(first_day, input: "span")
 
     typed = commands.parse("span {name}") catch _ { :nothing }
@@ -763,9 +772,9 @@ test "December 31 to January 1 is a year, and only a deck as entered is already 
     with scenarios {
   with_tool(() => {
     write_session("2024-01-01", [
-      SavedDeck { span: "1", entered: "2023-12-31", good: 800, fair: 200 },
-      SavedDeck { span: "2", entered: "2022-05-01", good: 0, fair: 1000 },
-      SavedDeck { span: "3", entered: "2024-01-01", good: 1000 },
+      SavedNote { span: "1", entered: "2023-12-31", good: 800, fair: 200 },
+      SavedNote { span: "2", entered: "2022-05-01", good: 0, fair: 1000 },
+      SavedNote { span: "3", entered: "2024-01-01", good: 1000 },
     ])
     write_file("owner.txt", "trigger 92\n{tenth_a_year("12 330")}")
     expect printed("years 1\nforecast\n", with_owner(on_day("2026-08-01"))) == """
@@ -794,8 +803,8 @@ test "December 31 to January 1 is a year, and only a deck as entered is already 
 test "January 1 to December 31 doesn't age a note" with scenarios {
   with_tool(() => {
     write_session("2024-12-31", [
-      SavedDeck { span: "1", entered: "2024-01-01", good: 800, fair: 200 },
-      SavedDeck { span: "2", entered: "2024-12-31", good: 1000 },
+      SavedNote { span: "1", entered: "2024-01-01", good: 800, fair: 200 },
+      SavedNote { span: "2", entered: "2024-12-31", good: 1000 },
     ])
     write_file("owner.txt", "trigger 92\n{tenth_a_year("12 330")}")
     expect printed("years 1\nforecast\n", with_owner(on_day("2024-12-31"))) == """
@@ -840,7 +849,7 @@ test "entering a railing ten years on doesn't put off a deck's repair" with scen
 
 test "every kind of deck has a repair year, and nothing else has" with scenarios {
   with_tool(() => {
-    codes = elements.Element.all.map(element => element.code)
+    codes = Element.all.map(element => element.code)
     listed = codes.map(code => "{code}").join(" ")
     write_file("owner.txt", "table {listed}\n0 0 0 1000\n0 0 0 1000\n0 0 0 1000\n0 0 0 1000")
     _ = answer("span 1\n" + codes.map(code => "{code} 1 1 0 0 0\n").join(""))
@@ -1423,7 +1432,7 @@ test "at a terminal, a paste stops if its menu of spans is closed with no choice
 test "at a terminal, a paste stops at a span line with a comment, and the menu has a saved #"
     with scenarios {
   with_tool(() => {
-    write_session("1999-05-04", [SavedDeck { span: "Pier # 3", entered: "1999-05-04", good: 10 }])
+    write_session("1999-05-04", [SavedNote { span: "Pier # 3", entered: "1999-05-04", good: 10 }])
     app = start_command(first_day, has_terminal: true)
     press(app, "span\r", "Which span?\n> Pier # 3")
     press(app, "\r", "span Pier # 3>")
@@ -1587,9 +1596,9 @@ test "wherever a # is in a name, its entries go to a span that was saved so, or 
     name =
       "{plain[..at]}{if is_spaced { " # " } else { "#" }}{plain[at..]}".words().list().join(" ")
 
-    var decks: List<SavedDeck> = [SavedDeck { span: plain, entered: "1999-05-04", good: 9 }]
+    var decks: List<SavedNote> = [SavedNote { span: plain, entered: "1999-05-04", good: 9 }]
     if is_saved {
-      decks.push(SavedDeck { span: name, entered: "1999-05-04", good: 9 })
+      decks.push(SavedNote { span: name, entered: "1999-05-04", good: 9 })
     }
 
     write_session("1999-05-04", decks)
@@ -1817,7 +1826,7 @@ type NoteLine =
 
 type NoteLines = List<NoteLine> where it.size <= 10
 
-fn deck_or_railing(is_deck: Bool) -> elements.Element {
+fn deck_or_railing(is_deck: Bool) -> Element {
   if is_deck { :concrete_deck } else { :metal_railing }
 }
 
@@ -1907,14 +1916,7 @@ test "a session after today is shown and can't be changed, and an earlier --date
     with scenarios {
   with_tool(() => {
     _ = answer("span 1\n12 100 100 0 0 0", on_day("2020-05-04"))
-    write_file(
-      "bridge/2099-01-01.json",
-      `
-        {"notes": [{"span": "1", "entered": "2099-01-01", "entry": {
-          "element": "concrete_deck", "total": 100, "good": 0, "fair": 0, "poor": 0, "severe": 100
-        }}]}
-        `,
-    )
+    write_session("2099-01-01", [SavedNote { span: "1", entered: "2099-01-01", severe: 100 }])
     write_file("owner.txt", "trigger 70\ncost 12 1 2 3\n{tenth_a_year()}")
 
     input = "rollup\nyears 1\nforecast\nplan\nspan 1\n12 100 100 0 0 0\nremove 12\nhistory\n"
@@ -1992,7 +1994,7 @@ test "with no --date, a run starts from the newest session, and changes none aft
   with_tool(() => {
     write_file("owner.txt", "cost 12 1 2 3\n{tenth_a_year("12 330")}")
     for day in days {
-      write_session(day.date, [SavedDeck { span: day.name, entered: day.date, good: 9 }])
+      write_session(day.date, [SavedNote { span: day.name, entered: day.date, good: 9 }])
     }
 
     newest = days.max_by(day => Int(day)) else panic("there's a session")
@@ -2116,14 +2118,14 @@ test "an entry on a span line is refused, and leaves no span chosen" with scenar
 
 test "a span that was saved with an entry in its name can be chosen and changed" with scenarios {
   with_tool(() => {
-    write_file(
-      "bridge/2024-01-01.json",
-      `
-        {"notes": [{"span": "2 12 320 224 80 16 0", "entered": "2024-01-01", "entry": {
-          "element": "steel_girder", "total": 10, "good": 10, "fair": 0, "poor": 0, "severe": 0
-        }}]}
-        `,
-    )
+    write_session("2024-01-01", [
+      SavedNote {
+        span: "2 12 320 224 80 16 0",
+        entered: "2024-01-01",
+        element: :steel_girder,
+        good: 10,
+      },
+    ])
     expect printed("span 2 12 320 224 80 16 0\n107 10 7 3 0 0\nremove 107\n", recent_day) == """
         Session of 2024-06-01, starting from 1 note of 2024-01-01.
         Span 2 12 320 224 80 16 0
@@ -2147,7 +2149,7 @@ table Gap        | text: Str {
 
 test "no entry is lost without a word for being on a span line" (
   name: Words,
-  element: elements.Element,
+  element: Element,
   is_by_name: Bool,
   is_in_percentages: Bool,
   has_comment: Bool,
@@ -2179,9 +2181,9 @@ test "a name takes entries if it's saved, or has at most four words that begin w
 ) with scenarios {
   with_tool(() => {
     name = "pier b2 -1 " + ["1", "2a", "0.5", "3-4", "50%", "007"][..numbered].join(" ")
-    var decks: List<SavedDeck> = [SavedDeck { span: "1", entered: "1999-05-04", good: 9 }]
+    var decks: List<SavedNote> = [SavedNote { span: "1", entered: "1999-05-04", good: 9 }]
     if is_saved {
-      decks.push(SavedDeck { span: name, entered: "1999-05-04", good: 9 })
+      decks.push(SavedNote { span: name, entered: "1999-05-04", good: 9 })
     }
 
     write_session("1999-05-04", decks)
