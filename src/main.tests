@@ -1204,6 +1204,25 @@ test "percentages come to hundredths or whole bearings, up to the largest total"
         span 1
         12 320.55 87% 13% 0 0
         310 8 70% 0% 30% 0%
+        13 1000000000 99.99% 0 0 0.01%
+        """
+    expect answer(input) == """
+        Span 1 has no notes yet.
+        Span 1: 12 concrete-deck, 320.55 m2: good 278.88, fair 41.67, poor 0, severe 0
+        Span 1: 310 elastomeric-bearing, 8 each: good 6, fair 0, poor 2, severe 0
+        Span 1: 13 prestressed-deck, 1000000000 m2: good 999900000, fair 0, poor 0, severe 100000
+
+        """
+  })
+}
+
+test "an element that's entered twice in percentages is refused too, until a later run"
+    with scenarios {
+  with_tool(() => {
+    input = """
+        span 1
+        12 320.55 87% 13% 0 0
+        310 8 70% 0% 30% 0%
         12 1000000000 99.99% 0 0 0.01%
         """
     expect run_command(recent_day, input: input) == CommandResult {
