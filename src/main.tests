@@ -1,62 +1,17 @@
 // These tests run the real main on a simulated machine.
-import json
 import tasks
-import extra/tui
 import server/scenarios {
-  HostProcess, becomes_true, start_command, CommandResult, check_all_or_nothing, check_concurrent,
-  read_file, run_command, write_file,
+  CommandResult, HostProcess, becomes_true, check_all_or_nothing, check_concurrent, read_file,
+  run_command, start_command, write_file,
 }
 import ./elements { Element }
-
-const first_day = "bridge --date 1999-05-04"
-const second_day = "bridge --date 2001-06-01"
-const recent_day = "bridge --date 2024-06-01"
-
-fn on_day(date: Str) -> Text { "bridge --date {date}" }
-
-// The test has to write owner.txt itself.
-fn with_owner(arguments: Str) -> Text { "{arguments} --owner owner.txt" }
+import ./scenes/helpers {
+  SavedNote, SpanName, Words, answer, column, first_day, halving_decks, on_day, paste_and_leave,
+  press, printed, recent_day, refused_lines, sample_notes, sample_owner, second_day, send,
+  tenth_a_year, two_spans, with_owner, write_session,
+}
 
 fn with_tool(scene: fn()) { scenarios.run(main, autostart: false, scene) }
-
-// Runs these lines, none of which may be refused, and returns all that's printed.
-fn printed(input: Str, arguments: Str) -> Text {
-  outcome = run_command(arguments, input: input)
-  expect outcome.stderr == ""
-  expect outcome.exit_code == 0
-  outcome.stdout
-}
-
-// Returns what's `printed` after the greeting.
-fn answer(input: Str, arguments: Str = first_day) -> Text {
-  printed(input, arguments).cut('\n').1 else panic("there's a greeting")
-}
-
-// An owner's table for these elements, by which a tenth of each state moves on each year.
-fn tenth_a_year(codes: Str = "12 107 300 310 330") -> Text {
-  "table {codes}\n900 100 0 0\n0 900 100 0\n0 0 900 100\n0 0 0 1000\n"
-}
-
-// A note that has nothing poor.
-data SavedNote {
-  span: Text,
-  entered: Text,
-  element: Element = :concrete_deck,
-  good: Int = 0,
-  fair: Int = 0,
-  severe: Int = 0,
-}
-
-// Writes a session's file directly, so it can hold what the program would refuse to enter.
-fn write_session(date: Str, notes: [SavedNote]) {
-  written = notes.map(note => """
-      \{"span": {json.encode(note.span)}, "entered": "{note.entered}", "entry": \{
-        "element": "{note.element.name}", "total": {note.good + note.fair + note.severe},
-        "good": {note.good}, "fair": {note.fair}, "poor": 0, "severe": {note.severe}
-      }}
-      """)
-  write_file("bridge/{date}.json", `{"notes": [` + written.join(", ") + "]}")
-}
 
 test "find lists the matching codes" with scenarios {
   with_tool(() => {
@@ -240,15 +195,6 @@ test "entries after a slip in an entry stay on their span" with scenarios {
     )
   })
 }
-
-const two_spans = """
-    span 1
-    12 300 240 60 0 0
-    310 8 4 2 2 0
-    span 2
-    12 100.5 0.5 50 25 25
-
-    """
 
 test "the rollup totals each span and the whole bridge" with scenarios {
   with_tool(() => {
@@ -488,12 +434,6 @@ test "two inspectors at once lose none of each other's notes" with scenarios {
   })
 }
 
-// Sends lines to a run that's still going, and waits for this answer.
-fn send(app: HostProcess, lines: Str, expected: Str) {
-  app.type_text(lines)
-  expect becomes_true(1s, () => app.stdout().ends_with(expected))
-}
-
 test "two inspectors who start one span in different cases share it" with scenarios {
   with_tool(() => {
     write_file("owner.txt", halving_decks)
@@ -573,21 +513,6 @@ test "a bad or missing owner's file stops the program before any entry" with sce
   })
 }
 
-// Half of each state of a deck moves on each year, and bearings never wear.
-const halving_decks = """
-    trigger 70
-    table 12
-    500 500 0 0
-    0 500 500 0
-    0 0 500 500
-    0 0 0 1000
-    table 310
-    1000 0 0 0
-    0 1000 0 0
-    0 0 1000 0
-    0 0 0 1000
-    """
-
 test "the bridge's forecast starts from the last session, and names each deck's year"
     with scenarios {
   with_tool(() => {
@@ -628,14 +553,6 @@ test "one element is forecast year by year" with scenarios {
 
         """)
   })
-}
-
-// Returns the words in this column of the table that has this heading.
-fn column(report: Str, heading: Str, from_right: Int) -> List<Text> {
-  section = report.split_text("\n\n").first_where(each => each.contains(heading))
-    else panic("the report has that table")
-  rows = (section.cut_text(heading).1 else "").lines()
-  rows[1..].map(row => Text(row.words().list().reversed()[from_right]))
 }
 
 test "unless they're set, the trigger is 60 and a forecast looks 30 years ahead" with scenarios {
@@ -827,9 +744,6 @@ test "January 1 to December 31 doesn't age a note" with scenarios {
         """
   })
 }
-
-const sample_notes: Str = embed "../example/notes.txt"
-const sample_owner: Str = embed "../example/owner.txt"
 
 test "entering a railing ten years on doesn't put off a deck's repair" with scenarios {
   with_tool(() => {
@@ -1366,19 +1280,7 @@ test "anything else with a % is refused" with scenarios {
   })
 }
 
-fn screen(app: HostProcess) -> Text {
-  var pane = tui.Pane.new(80, 24, 0)
-  _ = pane.push(app.terminal_output().bytes)
-  pane.frame(0).text()
-}
-
 fn has_red(app: HostProcess) -> Bool { app.terminal_output().contains("31m") }
-
-// Types the keys, and waits for the screen to show the text.
-fn press(app: HostProcess, keys: Str, expected: Str) {
-  app.type_text(keys)
-  expect becomes_true(1s, () => screen(app).contains(expected))
-}
 
 test "at a terminal, an inspector picks a span, recalls a note and mends a slip" with scenarios {
   with_tool(() => {
@@ -1539,16 +1441,6 @@ test "a dumb terminal gets plain lines" with scenarios {
   })
 }
 
-table Word | text: Str {
-  number   | "2"
-  code     | "12"
-  letters  | "elast"
-  other    | "ramp"
-}
-
-// An element and five numbers would be an entry, whatever was meant.
-type Words = List<Word> where 1 <= it.size <= 4
-
 type Garbling =
   | wrong_letter(at: u8, letter: u8)
   | no_keyword
@@ -1568,17 +1460,6 @@ fn Garbling.of(self, name: Str) -> Text {
       "{lines[Int(above) % lines.size]}{if has_space { " " } else { "" }}span {name}"
     }
   }
-}
-
-// Pastes the text, and then backs out of whatever the program asks.
-fn paste_and_leave(text: Str) {
-  app = start_command(first_day, has_terminal: true)
-  for keys in ["\u{1b}[200~{text}\u{1b}[201~\r", "\u{3}", "\u{4}"] {
-    _ = tasks.sleep(1s)
-    app.type_text(keys)
-  }
-
-  expect app.wait_for_exit(1s) == 0
 }
 
 test "however a span line is garbled, the span before keeps its notes" (
@@ -1671,7 +1552,6 @@ test "however lines end, the answers and the line numbers are the same" (
   })
 }
 
-type SpanName = north | south
 type Step = enter(SpanName, is_deck: Bool, fair: u8) | remove(SpanName, is_deck: Bool) | next_year
 type Steps = List<Step> where it.size <= 12
 
@@ -1860,12 +1740,6 @@ fn NoteLine.typed(self) -> Text {
     }
     :remove(is_deck) => "remove {deck_or_railing(is_deck).code}"
   }
-}
-
-fn refused_lines(outcome: CommandResult) -> List<Int> {
-  outcome.stderr.lines().map(line => {
-    line.trim_prefix("rollup: line ").cut(':').0.to_int() else panic("a refusal names its line")
-  })
 }
 
 test "whatever is piped in, a run replaces only the notes of earlier runs" (runs: [NoteLines; 2])
