@@ -11,7 +11,7 @@ const after_today = "That session is dated after today, so the notes can't be ch
 
 test "a date in the future is refused" with scenarios {
   with_tool(() => {
-    expect run_command(on_day("2999-01-01"))
+    expect run_command(on_day("2999-01-01"), input: each("", "span 1\n12 10 10 0 0 0\n"))
       == CommandResult { exit_code: 2, stderr: "rollup: 2999-01-01 is in the future\n" }
   })
 }

@@ -1,10 +1,10 @@
 // Forecasts of the bridge and of one element, and their repair lines.
-import server/scenarios { run_command, write_file }
+import server/scenarios { CommandResult, run_command, write_file }
 import ../elements { Element }
 import ../main { with_tool }
 import ./helpers {
   answer, column, first_day, halving_decks, printed, recent_day, second_day, tenth_a_year,
-  two_spans, with_owner,
+  two_spans, with_owner, write_two_sessions,
 }
 
 test "the bridge's forecast starts from the last session, and names each deck's year"
@@ -134,5 +134,35 @@ test "a forecast is refused without a note, a table or a sensible horizon" with 
         rollup: line 4: expected years N, with N from 1 to 1000
 
         """
+  })
+}
+
+test "a missing table stops the bridge's forecast and plan, but not another element's"
+    with scenarios {
+  with_tool(() => {
+    write_two_sessions()
+    write_file("owner.txt", "trigger 70\n{tenth_a_year("12")}")
+    input = "forecast\nplan\nspan 1\nyears 1\nforecast 12\n"
+    expect run_command(with_owner(recent_day), input: input) == CommandResult {
+      exit_code: 1,
+      stdout: """
+        Session of 2024-06-01, starting from 2 notes of 2022-05-04.
+        Span 1
+          12 concrete-deck, 300 m2: good 0, fair 300, poor 0, severe 0 (from 2022-05-04)
+          310 elastomeric-bearing, 8 each: good 4, fair 2, poor 2, severe 0 (from 2020-05-04)
+        Forecasts now look 1 year ahead.
+        Span 1: 12 concrete-deck, from the session of 2022-05-04
+        Year  Unit   Total  Good    Fair   Poor  Severe  Health
+        2022  m2    300.00  0.00  300.00   0.00    0.00    66.7
+        2023  m2    300.00  0.00  270.00  30.00    0.00    63.3
+        Span 1: 12 concrete-deck is already below the repair trigger of 70.0
+
+        """,
+      stderr: """
+        rollup: line 1: there's no transition table for 310 elastomeric-bearing; give the owner's file with --owner
+        rollup: line 2: there's no transition table for 310 elastomeric-bearing; give the owner's file with --owner
+
+        """,
+    }
   })
 }

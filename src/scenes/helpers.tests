@@ -96,13 +96,13 @@ pub const halving_decks = """
     0 0 0 1000
     """
 
-// A note that has nothing poor.
 pub data SavedNote {
   span: Text,
   entered: Text,
   element: Element = :concrete_deck,
   good: Int = 0,
   fair: Int = 0,
+  poor: Int = 0,
   severe: Int = 0,
 }
 
@@ -110,11 +110,28 @@ pub data SavedNote {
 pub fn write_session(date: Str, notes: [SavedNote]) {
   written = notes.map(note => """
       \{"span": {json.encode(note.span)}, "entered": "{note.entered}", "entry": \{
-        "element": "{note.element.name}", "total": {note.good + note.fair + note.severe},
-        "good": {note.good}, "fair": {note.fair}, "poor": 0, "severe": {note.severe}
+        "element": "{note.element.name}", "total": {note.good + note.fair + note.poor + note.severe},
+        "good": {note.good}, "fair": {note.fair}, "poor": {note.poor}, "severe": {note.severe}
       }}
       """)
   write_file("bridge/{date}.json", `{"notes": [` + written.join(", ") + "]}")
+}
+
+// The second has a worse deck, and carries over the first one's bearings.
+pub fn write_two_sessions() {
+  first = "2020-05-04"
+  second = "2022-05-04"
+  bearings = SavedNote {
+    span: "1",
+    entered: first,
+    element: :elastomeric_bearing,
+    good: 4,
+    fair: 2,
+    poor: 2,
+  }
+
+  write_session(first, [SavedNote { span: "1", entered: first, good: 240, fair: 60 }, bearings])
+  write_session(second, [SavedNote { span: "1", entered: second, fair: 300 }, bearings])
 }
 
 pub type SpanName = north | south

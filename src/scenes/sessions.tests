@@ -1,8 +1,9 @@
 // How each session starts from the one before.
-import server/scenarios { read_file, run_command, write_file }
+import server/scenarios { CommandResult, read_file, run_command, write_file }
 import ../main { with_tool }
 import ./helpers {
-  SpanName, answer, first_day, halving_decks, on_day, second_day, two_spans, with_owner,
+  SpanName, answer, first_day, halving_decks, on_day, recent_day, second_day, two_spans, with_owner,
+  write_two_sessions,
 }
 
 test "a session starts from the last one's notes, and leaves that one as it was" with scenarios {
@@ -34,6 +35,41 @@ test "a session starts from the last one's notes, and leaves that one as it was"
 
         """
     expect read_file("bridge/1999-05-04.json") == first_file
+  })
+}
+
+test "a past session is totaled as it stood, and only on its own date" with scenarios {
+  with_tool(() => {
+    write_two_sessions()
+    input = "rollup 2020-05-04\nrollup 2021-01-01\nrollup 2022-05-04\n"
+    expect run_command(recent_day, input: input) == CommandResult {
+      exit_code: 1,
+      stdout: """
+        Session of 2024-06-01, starting from 2 notes of 2022-05-04.
+        Span 1: health index 87.2
+        Element                  Unit   Total    Good   Fair  Poor  Severe  Health
+        12 concrete-deck         m2    300.00  240.00  60.00  0.00    0.00    93.3
+        310 elastomeric-bearing  each    8.00    4.00   2.00  2.00    0.00    75.0
+
+        Whole bridge: health index 87.2
+        Element                  Unit   Total    Good   Fair  Poor  Severe  Health
+        12 concrete-deck         m2    300.00  240.00  60.00  0.00    0.00    93.3
+        310 elastomeric-bearing  each    8.00    4.00   2.00  2.00    0.00    75.0
+        Span 1: health index 69.4
+        Element                  Unit   Total  Good    Fair  Poor  Severe  Health
+        12 concrete-deck         m2    300.00  0.00  300.00  0.00    0.00    66.7
+        310 elastomeric-bearing  each    8.00  4.00    2.00  2.00    0.00    75.0
+
+        Whole bridge: health index 69.4
+        Element                  Unit   Total  Good    Fair  Poor  Severe  Health
+        12 concrete-deck         m2    300.00  0.00  300.00  0.00    0.00    66.7
+        310 elastomeric-bearing  each    8.00  4.00    2.00  2.00    0.00    75.0
+
+        Notes carried over from before 2022-05-04: 1 of 2
+
+        """,
+      stderr: "rollup: line 2: there's no session of 2021-01-01; type history to list them\n",
+    }
   })
 }
 
@@ -69,6 +105,30 @@ test "a date between two sessions shows the earlier, and can change neither" wit
     expect answer("forecast", between) == answer("forecast", with_owner(first_day))
     expect run_command(between, input: "span 2\n12 1 1 0 0 0").exit_code == 1
     expect read_file("bridge/2000-01-01.json") is none
+  })
+}
+
+test "before the latest session, an entry and a removal are both refused" with scenarios {
+  with_tool(() => {
+    write_two_sessions()
+    input = "span 1\n12 300 0 0 300 0\nremove 310\nhistory\n"
+    expect run_command(on_day("2021-01-01"), input: input) == CommandResult {
+      exit_code: 1,
+      stdout: """
+        Session of 2021-01-01, starting from 2 notes of 2020-05-04.
+        Span 1
+          12 concrete-deck, 300 m2: good 240, fair 60, poor 0, severe 0 (from 2020-05-04)
+          310 elastomeric-bearing, 8 each: good 4, fair 2, poor 2, severe 0 (from 2020-05-04)
+        2020-05-04  health index 87.2, 2 notes, 2 entered that day
+        2022-05-04  health index 69.4, 2 notes, 1 entered that day
+
+        """,
+      stderr: """
+        rollup: line 2: this session can't be changed, as there's a later one, of 2022-05-04
+        rollup: line 3: this session can't be changed, as there's a later one, of 2022-05-04
+
+        """,
+    }
   })
 }
 

@@ -26,6 +26,43 @@ test "named spans follow any numbered one as they were entered, and ignore case 
   })
 }
 
+test "span 1: is a named span, and listing the spans leaves none chosen" with scenarios {
+  with_tool(() => {
+    input = """
+        span west
+        12 10 10 0 0 0
+        span 10
+        12 10 10 0 0 0
+        span 1:
+        12 10 10 0 0 0
+        span 2
+        12 10 10 0 0 0
+        span
+        107 5 5 0 0 0
+        """
+    expect run_command(recent_day, input: input) == CommandResult {
+      exit_code: 1,
+      stdout: """
+        Session of 2024-06-01, the first for this bridge.
+        Span west has no notes yet.
+        Span west: 12 concrete-deck, 10 m2: good 10, fair 0, poor 0, severe 0
+        Span 10 has no notes yet.
+        Span 10: 12 concrete-deck, 10 m2: good 10, fair 0, poor 0, severe 0
+        Span 1: has no notes yet.
+        Span 1:: 12 concrete-deck, 10 m2: good 10, fair 0, poor 0, severe 0
+        Span 2 has no notes yet.
+        Span 2: 12 concrete-deck, 10 m2: good 10, fair 0, poor 0, severe 0
+        Span 2
+        Span 10
+        Span west
+        Span 1:
+
+        """,
+      stderr: "rollup: line 10: choose a span first, as in: span 1\n",
+    }
+  })
+}
+
 test "a span isn't counted twice for a leading zero or a character that can't be seen"
     with scenarios {
   with_tool(() => {
@@ -47,6 +84,47 @@ test "spans 1 and 01 that were saved apart can each be chosen, and one removed" 
     expect answer("span 1").contains("300 m2")
     expect answer("span 01\nremove 12").contains("100.5 m2")
     expect answer("span 01").starts_with("Span 1\n  12 concrete-deck, 300 m2")
+  })
+}
+
+test "once span 01 is emptied, its entries go to span 1, and a repeat there is refused"
+    with scenarios {
+  with_tool(() => {
+    write_session("2024-01-01", [
+      SavedNote { span: "1", entered: "2024-01-01", good: 10 },
+      SavedNote { span: "01", entered: "2024-01-01", fair: 20 },
+    ])
+    input = "span 01\nremove 12\n107 10 0 0 0 10\n107 10 10 0 0 0\nspan\nhistory\n"
+    expect run_command(recent_day, input: input) == CommandResult {
+      exit_code: 1,
+      stdout: """
+        Session of 2024-06-01, starting from 2 notes of 2024-01-01.
+        Span 01
+          12 concrete-deck, 20 m2: good 0, fair 20, poor 0, severe 0 (from 2024-01-01)
+        Span 01: removed 12 concrete-deck
+        Span 1: 107 steel-girder, 10 m: good 0, fair 0, poor 0, severe 10
+        Span 1
+        2024-01-01  health index 77.8, 2 notes, 2 entered that day
+        2024-06-01  health index 44.4, 2 notes, 1 entered that day
+
+        """,
+      stderr: "rollup: line 4: 107 steel-girder was already entered on span 1; add the two together, or look for a missed span line\n",
+    }
+  })
+}
+
+test "a note that's removed can be entered again, however its span was spelled" with scenarios {
+  with_tool(() => {
+    write_session("2024-01-01", [
+      SavedNote { span: "1", entered: "2024-01-01", good: 10 },
+      SavedNote { span: "01", entered: "2024-01-01", fair: 20 },
+    ])
+    input = "span 01\nremove 12\n107 10 0 0 0 10\nremove 107\n107 10 10 0 0 0\n"
+    expect answer(input, recent_day).ends_with("""
+        Span 01: removed 107 steel-girder
+        Span 1: 107 steel-girder, 10 m: good 10, fair 0, poor 0, severe 0
+
+        """)
   })
 }
 
