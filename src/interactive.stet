@@ -4,6 +4,7 @@ import screen_io
 import terminal
 import extra/prompt
 import ./commands
+import ./output { show }
 import ./session { Session }
 import ./typing
 
@@ -68,7 +69,7 @@ pub fn run(edit session: Session) {
         break
       }
 
-      for each in answer.lines() { Console.print(each) }
+      show(answer)
     }
 
     if session.span != editor_span {

@@ -8,9 +8,8 @@ import terminal
 import time { Date }
 import zone
 import ./archive { Archive }
-import ./commands
-import ./entries { Slip }
 import ./interactive
+import ./output { complain, could_not_go_on, show }
 import ./owner { Policy }
 import ./piped
 import ./session { Session }
@@ -28,43 +27,6 @@ Options is cli.Cli {
 
 // No command can write, rename or remove a file except by Archive.change, and so under its claims.
 claim never uses files except [files.read, Archive.change]
-
-const line_refused: u8 = 1
-const could_not_go_on: u8 = 2
-
-fn complain(exit_code: u8, message: Str) -> u8 {
-  io.report(exit_code, "rollup: {system.unquoted_line(message)}")
-}
-
-fn show(text: Str) {
-  for line in text.lines() { Console.print(line) }
-}
-
-// Carries on after a refused line, so that one run shows every slip.
-fn read_lines(edit session: Session) -> u8 {
-  var lines = piped.Lines.new(), exit_code: u8 = 0
-  while lines.next() is some(line) {
-    command = commands.parse(line) catch mistake {
-      exit_code = complain(line_refused, "line {lines.number}: {mistake}")
-
-      // Only a slip shows that the whole line was an entry. Any other may have been meant to change
-      // the span, and the entries after it mustn't overwrite the notes of the span before.
-      if mistake is not Slip(_) { session.leave_span() }
-      continue
-    }
-
-    if command is :quit { break }
-    show(session.run(command)) catch refusal {
-      if refusal is io.Error(_) | archive.Damaged(_) {
-        return complain(could_not_go_on, "line {lines.number}: {refusal}")
-      }
-
-      exit_code = complain(line_refused, "line {lines.number}: {refusal}")
-    }
-  }
-
-  exit_code
-}
 
 fn read_policy(file: cli.File?) -> Policy {
   named = file else return Policy {}
@@ -103,10 +65,10 @@ fn run(options: Options) -> u8 {
   is_piped = not Terminal.is_terminal(:input)
   var session = Session.new(bridge, date, today, policy, is_piped)
   show(session.greeting())
-  if is_piped { return read_lines(edit session) }
+  if is_piped { return piped.run(edit session) }
 
   Console.print("Type help for the commands. Tab finds an element, and Up recalls a span's notes.")
-  interactive.run(edit session) catch terminal.NoTerminal(_) { return read_lines(edit session) }
+  interactive.run(edit session) catch terminal.NoTerminal(_) { return piped.run(edit session) }
   0
 }
 

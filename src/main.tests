@@ -1,6 +1,7 @@
 // These tests run the real main on a simulated machine. Those here are of its command line and its
 // start. The others are in scenes/, with a file for each subject.
 import server/scenarios { CommandResult, run_command, write_file }
+import ./commands
 import ./scenes/helpers {
   answer, first_day, printed, recent_day, tenth_a_year, two_spans, with_owner,
 }
