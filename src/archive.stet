@@ -3,7 +3,8 @@
 import io
 import json { Json }
 import time { Date }
-import ./notes { Note, Notes, is_span_name }
+import ./notes { Note, Notes }
+import ./span_names
 
 pub data Archive { folder: Path }
 
@@ -56,11 +57,12 @@ pub fn Archive.load(self, date: Date) -> Notes {
   saved = json.decode_saved<SessionFile>(contents) catch e { fail Damaged { date, reason: "{e}" } }
   notes = Notes.of(saved.notes)
     else fail Damaged { date, reason: "an element of a span has two notes" }
-  if not notes.spans().all(name => is_span_name(name)) {
+  spans = notes.spans()
+  if not spans.all(name => span_names.is_well_formed(name)) {
     fail Damaged { date, reason: "a span's name isn't printable words with single spaces between" }
   }
 
-  if not notes.has_one_spelling_each() {
+  if not span_names.have_one_spelling_each(spans) {
     fail Damaged { date, reason: "a span's name is spelled in two ways" }
   }
 

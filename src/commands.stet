@@ -3,9 +3,9 @@ import time { Date }
 import ./elements { Element }
 import ./entries { Amount, Entry, Figures, Slip }
 import ./forecast { Horizon }
-import ./notes
 import ./percentages
 import ./plan { Budget }
+import ./span_names
 
 pub type Command =
   | nothing
@@ -30,13 +30,12 @@ pub NotUnderstood is Shown {
 }
 
 // A command that was recognized, but has a mistake in it.
-pub type Mistake = usage(Text) | not_a_quantity(Text) | not_a_percentage(Text) | unprintable_name
+pub type Mistake = usage(Text) | not_a_quantity(Text) | not_a_percentage(Text)
 
 pub Mistake is Shown {
   fn text(self) -> Text {
     match self {
       :usage(form) => "expected {form}"
-      :unprintable_name => "a span's name must be printable UTF-8"
       :not_a_quantity(word) =>
         "'{word}' isn't a quantity, which is a number with at most two decimals"
       :not_a_percentage(word) =>
@@ -135,11 +134,6 @@ fn parse_budget(word: Str) -> Budget {
   Budget.of(amount) else fail Mistake.usage(plan_form)
 }
 
-fn parse_span(name: Str) -> Text {
-  if not notes.is_span_name(name) { fail Mistake.unprintable_name }
-  name
-}
-
 pub fn parse(line: Str) -> Command {
   words = line.words().list()
   [first, ..] = words[..] else return :nothing
@@ -151,7 +145,7 @@ pub fn parse(line: Str) -> Command {
     ("quit", _) => fail Mistake.usage("nothing after quit")
     ("find", letters) => :find(letters.join(" "))
     ("span", []) => :spans
-    ("span", name) => :span(parse_span(name.join(" ")))
+    ("span", name) => :span(span_names.parse(name))
     ("remove", [name]) => :remove(elements.identify(name))
     ("remove", _) => fail Mistake.usage("remove ELEMENT")
     ("rollup", []) => :rollup(none)

@@ -1,19 +1,11 @@
 // A bridge's notes: at most one entry for each element of each span.
 import time { Date }
-import unicode
 import ./elements { Element }
 import ./entries { Entry }
 import ./health { Part }
 import ./states { States }
 
 pub data Note { span: Text, entered: Date, entry: Entry }
-
-// Whether this is printable words, with one space between each and the next.
-pub fn is_span_name(name: Str) -> Bool {
-  // U+FFFD stands for bytes that weren't UTF-8, so two different names could come out the same.
-  name.char_list().all(char => not char.is_unsafe_to_print() and Int(char) != 0xfffd)
-    and name.split(' ').all(word => not word.is_empty())
-}
 
 pub fn Note.is_about(self, span: Str, element: Element) -> Bool {
   @span == span and @entry.element == element
@@ -89,40 +81,6 @@ pub fn Notes.spans(self) -> List<Text> {
 
   names = Set.of(@all.map(note => note.span)).keys()
   names.sorted_by(name => name.to_int() else Int.max_value())
-}
-
-fn without_leading_zeros(word: Str) -> Text {
-  if word.parse_digits(10) is some(number) { "{number}" } else { word }
-}
-
-// Returns a key that's the same for names that read the same, such as "Pier 01" and "pier 1".
-fn reading(name: Str) -> Text {
-  visible = name.char_list().filter(char => not unicode.is_default_ignorable(char))
-  key = unicode.name_key(visible.map(char => "{char}").join(""))
-  unicode.words(key).map(word => without_leading_zeros(word)).join(" ")
-}
-
-// Whether five or more of a name's words begin with a digit, as an entry's total and states do.
-pub fn could_hold_entry(name: Str) -> Bool {
-  reading(name).words().list().count(word => word[0].is_digit()) >= 5
-}
-
-// Returns the span's name as the notes already spell it, so that a span isn't counted twice.
-pub fn Notes.spelling(self, span: Str) -> Text {
-  names = @spans()
-
-  // Saved notes may have both "1" and "01", and each has to stay within reach.
-  key = unicode.name_key(span)
-  if names.first_where(name => unicode.name_key(name) == key) is some(name) { return name }
-
-  read_as = reading(span)
-  names.first_where(name => reading(name) == read_as) else span
-}
-
-// If a span were both "North" and "north", its notes could be counted twice.
-pub fn Notes.has_one_spelling_each(self) -> Bool {
-  names = @spans()
-  Set.of(names.map(name => unicode.name_key(name))).size == names.size
 }
 
 // Returns a span's notes in order of element code.

@@ -6,11 +6,12 @@ import ./commands { Command }
 import ./elements { Element }
 import ./entries { Entry }
 import ./forecast { Horizon }
-import ./notes { Note, Notes, could_hold_entry }
+import ./notes { Note, Notes }
 import ./outlook
 import ./owner { Policy }
 import ./plan_report
 import ./reports
+import ./span_names
 
 pub type Session {
   archive: Archive,
@@ -27,8 +28,6 @@ pub type Session {
 
 pub type Refusal =
   | no_span
-  | comment_in_name
-  | entry_in_name
   | already_entered(span: Text, element: Element)
   | after_today(Date)
   | no_session(Date)
@@ -37,8 +36,6 @@ pub Refusal is Shown {
   fn text(self) -> Text {
     match self {
       :no_span => "choose a span first, as in: span 1"
-      :comment_in_name => "a new span's name can't have a #; put a comment on a line of its own"
-      :entry_in_name => "a new span's name can't have five words that begin with a digit; put an entry or a comment on a line of its own"
       :already_entered(span, element) => "{element.label()} was already entered on span {span}; add the two together, or look for a missed span line"
       :after_today(date) =>
         "the notes can't be changed, as the session of {date} is dated after today"
@@ -79,15 +76,7 @@ fn Session.span_to_change(self) -> Text {
 fn Session.choose_span(edit self, name: Str) -> Text {
   @leave_span()
   notes = @notes()
-  span = notes.spelling(name)
-
-  // An entry in a name would be lost, and a comment would make another span of the same one. Saved
-  // spans such as "Pier # 3" have to stay within reach, so this can't be part of `is_span_name`.
-  if not notes.spans().has(span) {
-    if could_hold_entry(span) { fail Refusal.entry_in_name }
-    if span.has('#') { fail Refusal.comment_in_name }
-  }
-
+  span = span_names.choose(name, notes.spans())
   @span = span
   reports.span_notes(notes, span, @date)
 }
@@ -99,7 +88,7 @@ fn Session.enter(edit self, entry: Entry) -> Text {
   chosen = @span_to_change()
   var span = "", answer = ""
   @archive.change(@date, notes => {
-    span = notes.spelling(chosen)
+    span = span_names.spelling(chosen, notes.spans())
     if @is_piped and @entered.has((span, entry.element)) {
       // A span line may have been missed, and then the next entries aren't this span's either.
       @span = none
@@ -121,7 +110,7 @@ fn Session.remove(edit self, element: Element) -> Text {
   chosen = @span_to_change()
   var span = ""
   @archive.change(@date, notes => {
-    span = notes.spelling(chosen)
+    span = span_names.spelling(chosen, notes.spans())
     notes.remove(span, element)
   })
 
@@ -147,7 +136,7 @@ fn Session.forecast(self, only: Element?) -> Text {
   saved = @archive.load(date)
   element = only else return outlook.of_bridge(saved, date, @policy, @horizon)
 
-  span = saved.spelling(@chosen_span())
+  span = span_names.spelling(@chosen_span(), saved.spans())
   note = saved.find(span, element) else fail notes.NoSuchNote { span, element }
   outlook.of_note(note, date, @policy, @horizon)
 }

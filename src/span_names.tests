@@ -30,19 +30,11 @@ fn typed(name: Name) -> Text {
   span
 }
 
-fn note_on(span: Text) -> Note {
-  :enter(entry) = commands.parse("12 9 9 0 0 0") else panic("that's an entry")
-  Note { span, entered: Date.parse("2000-01-01") else panic("that's a date"), entry }
-}
-
 test "two names are one span exactly when they read the same" (
   name: Name,
   other: Name,
   style: Style,
 ) {
-  var notes = Notes.new()
-  notes.record(note_on(typed(name)))
-
   var others: List<Name> = [other]
   for word in 0..name_words.size {
     var similar = name.map(each => Written { ..each, style })
@@ -52,6 +44,6 @@ test "two names are one span exactly when they read the same" (
 
   for each in others {
     expected = if meaning(each) == meaning(name) { typed(name) } else { typed(each) }
-    expect notes.spelling(typed(each)) == expected
+    expect spelling(typed(each), [typed(name)]) == expected
   }
 }
