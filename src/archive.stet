@@ -85,7 +85,8 @@ fn Archive.save(self, date: Date, notes: Notes) {
 }
 
 // Changes the latest notes, and saves them as this date's session. Other runs wait meanwhile.
-pub fn Archive.change<E>(self, date: Date, apply: fn(edit Notes) fails E) {
+// Returns what `apply` returned.
+pub fn Archive.change<T, E>(self, date: Date, apply: fn(edit Notes) -> T fails E) -> T {
   claim if succeeds { Archive.save returned _ }
   claim never uses files except [files.read, io.make_folders, io.lock, Archive.save]
 
@@ -108,6 +109,7 @@ pub fn Archive.change<E>(self, date: Date, apply: fn(edit Notes) fails E) {
   if @dates().last() is some(latest) and latest > date { fail Superseded { latest } }
 
   var notes = @recall(date)
-  apply(edit notes)
+  outcome = apply(edit notes)
   @save(date, notes)
+  outcome
 }

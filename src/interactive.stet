@@ -10,7 +10,7 @@ import ./typing
 
 // The editor's history starts with the span's saved notes, so Up recalls one to change or confirm.
 fn new_editor(session: Session) -> prompt.Input {
-  span = session.span else return prompt.Input.new("> ", [])
+  span = session.chosen else return prompt.Input.new("> ", [])
   recalled = session.notes().of_span(span).map(note => typing.line_for(note.entry))
   var editor = prompt.Input.new("span {span}> ", recalled.reversed())
   editor.show_suggestions = true
@@ -33,7 +33,7 @@ fn ask_for_span(session: Session) -> commands.Command? {
   if spans.is_empty() { return :spans }
 
   var menu = prompt.Menu.new("Which span?", spans)
-  if session.span is some(span) and spans.find(span) is some(at) { menu.set_cursor(at) }
+  if session.chosen is some(span) and spans.find(span) is some(at) { menu.set_cursor(at) }
   choice = terminal.prompt(screen => with screen_io.ScreenIo = screen {
     menu.select() catch screen_io.Interrupted(_) { none }
   })
@@ -42,7 +42,7 @@ fn ask_for_span(session: Session) -> commands.Command? {
 }
 
 pub fn run(edit session: Session) {
-  var editor = new_editor(session), editor_span = session.span
+  var editor = new_editor(session), editor_span = session.chosen
   loop {
     text = match read(edit editor) {
       :text(typed) => typed
@@ -72,9 +72,9 @@ pub fn run(edit session: Session) {
       show(answer)
     }
 
-    if session.span != editor_span {
+    if session.chosen != editor_span {
       editor = new_editor(session)
-      editor_span = session.span
+      editor_span = session.chosen
     }
   }
 }

@@ -20,27 +20,32 @@ pub type Session {
   policy: Policy,
   is_piped: Bool,
   horizon: Horizon = 30,
-  pub readonly span: Text? = none,
+
+  // The span as it was spelled when it was chosen. `saved_spelling` says why that can go stale.
+  pub readonly chosen: Text? = none,
 
   // What this run has entered and not removed since, with each span spelled as it's saved.
   entered: Set<(Text, Element)> = Set(),
 }
 
-pub type Refusal =
-  | no_span
-  | already_entered(span: Text, element: Element)
-  | after_today(Date)
-  | no_session(Date)
+pub type Refusal = no_span | after_today(Date) | no_session(Date)
 
 pub Refusal is Shown {
   fn text(self) -> Text {
     match self {
       :no_span => "choose a span first, as in: span 1"
-      :already_entered(span, element) => "{element.label()} was already entered on span {span}; add the two together, or look for a missed span line"
       :after_today(date) =>
         "the notes can't be changed, as the session of {date} is dated after today"
       :no_session(date) => "there's no session of {date}; type history to list them"
     }
+  }
+}
+
+pub data AlreadyEntered { span: Text, element: Element }
+
+pub AlreadyEntered is Shown {
+  fn text(self) -> Text {
+    "{@element.label()} was already entered on span {@span}; add the two together, or look for a missed span line"
   }
 }
 
@@ -64,57 +69,63 @@ pub fn Session.greeting(self) -> Text {
   line + "That session is dated after today, so the notes can't be changed.\n"
 }
 
-pub fn Session.leave_span(edit self) { @span = none }
+pub fn Session.leave_span(edit self) { @chosen = none }
 
-fn Session.chosen_span(self) -> Text { @span else fail Refusal.no_span }
+fn Session.choose_span(edit self, name: Str) -> Text {
+  @leave_span()
+  notes = @notes()
+  span = span_names.choose(name, notes.spans())
+  @chosen = span
+  reports.span_notes(notes, span, @date)
+}
+
+fn Session.chosen_span(self) -> Text { @chosen else fail Refusal.no_span }
 
 fn Session.span_to_change(self) -> Text {
   if @date > @today { fail Refusal.after_today(@date) }
   @chosen_span()
 }
 
-fn Session.choose_span(edit self, name: Str) -> Text {
-  @leave_span()
-  notes = @notes()
-  span = span_names.choose(name, notes.spans())
-  @span = span
-  reports.span_notes(notes, span, @date)
-}
+// Returns the chosen span as these notes spell it, which can change while it stays chosen. Another
+// inspector may save "north" as "North", and a "01" that loses its last note becomes a saved "1".
+fn saved_spelling(chosen: Str, notes: Notes) -> Text { span_names.spelling(chosen, notes.spans()) }
 
 fn Session.enter(edit self, entry: Entry) -> Text {
   // An entry is confirmed only once it's saved.
   claim if succeeds { Archive.change returned _ }
 
   chosen = @span_to_change()
-  var span = "", answer = ""
-  @archive.change(@date, notes => {
-    span = span_names.spelling(chosen, notes.spans())
+  (note, replaced) = @archive.change(@date, notes => {
+    span = saved_spelling(chosen, notes)
     if @is_piped and @entered.has((span, entry.element)) {
-      // A span line may have been missed, and then the next entries aren't this span's either.
-      @span = none
-      fail Refusal.already_entered(span, entry.element)
+      fail AlreadyEntered { span, element: entry.element }
     }
 
-    note = Note { span, entered: @date, entry }
-    answer = reports.recorded(note, notes.find(span, entry.element))
-    notes.record(note)
-  })
+    new_note = Note { span, entered: @date, entry }
+    old_note = notes.find(span, entry.element)
+    notes.record(new_note)
+    (new_note, old_note)
+  }) catch AlreadyEntered(repeat) {
+    // A span line may have been missed, and then the next entries aren't this span's either.
+    @leave_span()
+    fail repeat
+  }
 
-  @entered.add((span, entry.element))
-  answer
+  @entered.add((note.span, entry.element))
+  reports.recorded(note, replaced)
 }
 
 fn Session.remove(edit self, element: Element) -> Text {
   claim if succeeds { Archive.change returned _ }
 
   chosen = @span_to_change()
-  var span = ""
-  @archive.change(@date, notes => {
-    span = span_names.spelling(chosen, notes.spans())
+  removed = @archive.change(@date, notes => {
+    span = saved_spelling(chosen, notes)
     notes.remove(span, element)
+    (span, element)
   })
 
-  @entered.swap_remove((span, element))
+  @entered.swap_remove(removed)
   "Span {chosen}: removed {element.label()}\n"
 }
 
@@ -136,7 +147,7 @@ fn Session.forecast(self, only: Element?) -> Text {
   saved = @archive.load(date)
   element = only else return outlook.of_bridge(saved, date, @policy, @horizon)
 
-  span = span_names.spelling(@chosen_span(), saved.spans())
+  span = saved_spelling(@chosen_span(), saved)
   note = saved.find(span, element) else fail notes.NoSuchNote { span, element }
   outlook.of_note(note, date, @policy, @horizon)
 }
