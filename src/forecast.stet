@@ -19,10 +19,10 @@ pub NoTable is Shown {
 }
 
 // The parts as they are in one year. A part has the same position in every year.
-pub data Year { parts: List<Part> }
+pub data Snapshot { parts: List<Part> }
 
 // Whether each part has moved on one year, by its own element's table.
-spec fn follows(before: Year, after: Year, tables: Map<Element, Table>) -> Bool {
+spec fn follows(before: Snapshot, after: Snapshot, tables: Map<Element, Table>) -> Bool {
   before.parts.size == after.parts.size and every at, part in before.parts {
     tables.get(part.element) is some(yearly)
       and transitions.is_markov_step(yearly, part.states, after.parts[at].states)
@@ -37,13 +37,13 @@ pub spec fn a_year_on(parts: [Part], tables: Map<Element, Table>) -> [Part] {
   })
 }
 
-pub fn next_year(year: Year, tables: Map<Element, Table>) -> Year {
+pub fn next_year(year: Snapshot, tables: Map<Element, Table>) -> Snapshot {
   require year.parts.all(part => tables.has(part.element))
   claim health.have_worn(year.parts, result.parts)
   claim follows(year, result, tables)
   claim result.parts == a_year_on(year.parts, tables)
 
-  Year {
+  Snapshot {
     parts: year.parts.map(part => Part {
       ..part,
       states: tables[part.element].advance(part.states),
@@ -74,7 +74,12 @@ fn aged(note: Note, tables: Map<Element, Table>, year: Int) -> Part {
 }
 
 // Returns the notes as they'll be in each calendar year from `first` to `last`.
-pub fn run(notes: [Note], tables: Map<Element, Table>, first: time.Year, last: Int) -> List<Year> {
+pub fn run(
+  notes: [Note],
+  tables: Map<Element, Table>,
+  first: time.Year,
+  last: Int,
+) -> List<Snapshot> {
   require first <= last, notes.all(note => note.entered.year <= first)
   claim succeeds == notes.all(note => tables.has(note.entry.element))
   claim if succeeds { result.size == last - first + 1 }
@@ -100,14 +105,14 @@ pub fn run(notes: [Note], tables: Map<Element, Table>, first: time.Year, last: I
   missing = notes.map(note => note.entry.element).filter(element => not tables.has(element))
   if not missing.is_empty() { fail NoTable { elements: Set.of(missing).keys() } }
 
-  var years: List<Year> = [Year { parts: notes.map(note => aged(note, tables, first)) }]
+  var years: List<Snapshot> = [Snapshot { parts: notes.map(note => aged(note, tables, first)) }]
   for at in 0..last - first { years.push(next_year(years[at], tables)) }
   years
 }
 
 // Returns how many years pass until this part's health is first below the trigger, or none if it
 // never is in these years.
-pub fn years_until_repair(years: [Year], part: Size, trigger: Health) -> Size? {
+fn years_until_repair(years: [Snapshot], part: Size, trigger: Health) -> Size? {
   require years.all(year => part < year.parts.size and year.parts[part].states.total() > 0)
   claim every at in 0..(result else years.size) {
     health.of_element(years[at].parts[part].states) >= trigger
@@ -116,6 +121,19 @@ pub fn years_until_repair(years: [Year], part: Size, trigger: Health) -> Size? {
   claim if result is some(at) { health.of_element(years[at].parts[part].states) < trigger }
 
   years.find_where(year => health.of_element(year.parts[part].states) < trigger)
+}
+
+// One note by itself. `years` are from `first`, the year in which it was entered.
+pub data NoteForecast { first: time.Year, years: List<Snapshot> }
+
+pub fn of_note(note: Note, tables: Map<Element, Table>, last: Int) -> NoteForecast {
+  first = note.entered.year
+  NoteForecast { first, years: run([note], tables, first, last) }
+}
+
+// Returns the calendar year in which the note is first below the trigger, if it's among these.
+pub fn NoteForecast.repair_year(self, trigger: Health) -> Int? {
+  years_until_repair(@years, 0, trigger).map(ahead => @first + ahead)
 }
 
 // However old the notes are and however far ahead it is, a year has the parts that were entered,
@@ -181,7 +199,7 @@ pub proof fn index_never_rises(
 }
 
 // So a note that's below its trigger stays below it.
-pub proof fn health_never_rises(years: [Year], part: Size, sooner: Size, later: Size) {
+pub proof fn health_never_rises(years: [Snapshot], part: Size, sooner: Size, later: Size) {
   require sooner <= later < years.size, years.all(year => part < year.parts.size)
   require every at in 1..years.size { health.have_worn(years[at - 1].parts, years[at].parts) }
   claim states.has_worn(years[sooner].parts[part].states, years[later].parts[part].states)

@@ -2,7 +2,7 @@
 import time { Date }
 import unicode
 import ./elements { Element }
-import ./forecast { Horizon, Year }
+import ./forecast { Horizon, NoteForecast, Snapshot }
 import ./health
 import ./notes { Note, Notes }
 import ./owner { Policy }
@@ -17,7 +17,7 @@ pub fn milestones(horizon: Horizon, step: Int) -> List<Int> {
   shown + [horizon]
 }
 
-fn spread_table(years: [Year], start: Date, horizon: Horizon) -> Text {
+fn spread_table(years: [Snapshot], start: Date, horizon: Horizon) -> Text {
   var rows = List<List<Text>>()
   for element in reports.elements_in(years[0].parts) {
     for ahead in milestones(horizon, 10) {
@@ -30,7 +30,7 @@ fn spread_table(years: [Year], start: Date, horizon: Horizon) -> Text {
   reports.state_table(["Element", "Year"], rows)
 }
 
-fn index_table(years: [Year], start: Date, policy: Policy, horizon: Horizon) -> Text {
+fn index_table(years: [Snapshot], start: Date, policy: Policy, horizon: Horizon) -> Text {
   var rows: List<List<Text>> = [["Year", "Health index"]]
   for ahead in milestones(horizon, 5) {
     rows.push(["{start.year + ahead}", "{reports.index_of(years[ahead].parts, policy.weights)}"])
@@ -39,26 +39,18 @@ fn index_table(years: [Year], start: Date, policy: Policy, horizon: Horizon) -> 
   unicode.format_table(rows, [:left, :right])
 }
 
-// Forecasts one note from its own year, up to the last year of the bridge's forecast.
-fn own_years(note: Note, start: Date, policy: Policy, horizon: Horizon) -> List<Year> {
-  forecast.run([note], policy.tables, note.entered.year, start.year + horizon)
-}
-
 fn has_repair_line(element: Element, policy: Policy) -> Bool {
   element.group == :deck or policy.own_triggers.has(element)
 }
 
-// `years` are the note's `own_years`.
-fn repair_line(note: Note, years: [Year], start: Date, policy: Policy) -> Text {
+fn repair_line(note: Note, own: NoteForecast, start: Date, policy: Policy) -> Text {
   trigger = policy.trigger_for(note.entry.element)
   limit = "the repair trigger of {trigger}"
-  verdict = match forecast.years_until_repair(years, 0, trigger) {
-    some(0) => "is already below {limit}"
-    some(ahead) => {
-      year = note.entered.year + ahead
-      "{if year < start.year { "fell" } else { "falls" }} below {limit} in {year}"
-    }
-    none => "doesn't fall below {limit} by {note.entered.year + years.size - 1}"
+  verdict = match own.repair_year(trigger) {
+    some(year) if year == own.first => "is already below {limit}"
+    some(year) if year < start.year => "fell below {limit} in {year}"
+    some(year) => "falls below {limit} in {year}"
+    none => "doesn't fall below {limit} by {own.first + own.years.size - 1}"
   }
 
   "Span {note.span}: {note.entry.element.label()} {verdict}\n"
@@ -77,12 +69,13 @@ pub fn of_bridge(notes: Notes, start: Date, policy: Policy, horizon: Horizon) ->
   if notes.all.is_empty() { return reports.no_notes }
 
   ordered = notes.in_order()
-  years = forecast.run(ordered, policy.tables, start.year, start.year + horizon)
+  last = start.year + horizon
+  years = forecast.run(ordered, policy.tables, start.year, last)
 
   var repairs = ""
   for note in ordered {
     if has_repair_line(note.entry.element, policy) {
-      repairs += repair_line(note, own_years(note, start, policy, horizon), start, policy)
+      repairs += repair_line(note, forecast.of_note(note, policy.tables, last), start, policy)
     }
   }
 
@@ -97,17 +90,17 @@ pub fn of_bridge(notes: Notes, start: Date, policy: Policy, horizon: Horizon) ->
 
 pub fn of_note(note: Note, start: Date, policy: Policy, horizon: Horizon) -> Text {
   element = note.entry.element
-  years = own_years(note, start, policy, horizon)
+  own = forecast.of_note(note, policy.tables, start.year + horizon)
 
   var rows = List<List<Text>>()
-  for ahead, year in years {
-    names: List<Text> = ["{note.entered.year + ahead}", element.unit().symbol]
+  for ahead, year in own.years {
+    names: List<Text> = ["{own.first + ahead}", element.unit().symbol]
     rows.push(names + reports.state_cells(year.parts[0].states))
   }
 
   var text = "Span {note.span}: {element.label()}, from the session of {note.entered}\n"
   text += reports.state_table(["Year", "Unit"], rows)
-  if has_repair_line(element, policy) { text += repair_line(note, years, start, policy) }
+  if has_repair_line(element, policy) { text += repair_line(note, own, start, policy) }
   if note.entered != start { text += "This note was carried over from {note.entered}\n" }
   text
 }

@@ -27,20 +27,19 @@ pub data Job {
   cost: Money,
 }
 
-// `parts` are the notes after the year's work, each in the same position in every year. Both lists
-// of jobs are in the order in which they were tried.
-pub data Year { parts: List<Part>, repairs: List<Job>, waiting: List<Job> }
+// One year's round of repairs. `parts` are the notes after it, each in the same position in every
+// round. Both lists of jobs are in the order in which they were tried.
+pub data Round { parts: List<Part>, repairs: List<Job>, waiting: List<Job> }
 
-pub fn Year.cost(self) -> Money { @repairs.sum(job => job.cost) }
+pub fn Round.cost(self) -> Money { @repairs.sum(job => job.cost) }
 
 // Returns the repair year of each note that has one by `first`, keyed by the note's position.
 fn due_at_start(notes: [Note], policy: Policy, first: time.Year) -> Map<Size, Int> {
   var due_since = Map<Size, Int>()
   for at, note in notes {
-    past = forecast.run([note], policy.tables, note.entered.year, first)
-    trigger = policy.trigger_for(note.entry.element)
-    if forecast.years_until_repair(past, 0, trigger) is some(ahead) {
-      due_since[at] = note.entered.year + ahead
+    past = forecast.of_note(note, policy.tables, first)
+    if past.repair_year(policy.trigger_for(note.entry.element)) is some(year) {
+      due_since[at] = year
     }
   }
 
@@ -69,7 +68,7 @@ fn due_jobs(parts: [Part], policy: Policy, due_since: Map<Size, Int>, year: Int)
 }
 
 // Tries the jobs in order. `money` is none if there's no limit.
-fn work(parts: [Part], jobs: [Job], money: Money?) -> Year {
+fn work(parts: [Part], jobs: [Job], money: Money?) -> Round {
   claim is_worked(parts, result)
   claim every job in result.repairs { jobs.has(job) }
   claim if money is some(limit) { cost(result.repairs) <= limit }
@@ -77,45 +76,45 @@ fn work(parts: [Part], jobs: [Job], money: Money?) -> Year {
     result.repairs.has(job) or money is some(limit) and cost(result.repairs) + job.cost > limit
   }
 
-  var year = Year { parts, repairs: [], waiting: [] }, spent: Money = 0
+  var round = Round { parts, repairs: [], waiting: [] }, spent: Money = 0
   for job in jobs {
     if money is some(limit) and spent + job.cost > limit {
-      year.waiting.push(job)
+      round.waiting.push(job)
     } else {
       spent += job.cost
-      year.parts[job.note].states = parts[job.note].states.made_good()
-      year.repairs.push(job)
+      round.parts[job.note].states = parts[job.note].states.made_good()
+      round.repairs.push(job)
     }
   }
 
-  year
+  round
 }
 
-// Returns each calendar year from `first` to `last`. Of two notes that are equally pressing, the
-// earlier in `notes` is tried first.
+// Returns a round for each calendar year from `first` to `last`. Of two notes that are equally
+// pressing, the earlier in `notes` is tried first.
 pub fn run(
   notes: [Note],
   policy: Policy,
   first: time.Year,
   last: Int,
   budget: Budget?,
-) -> List<Year> {
+) -> List<Round> {
   require first <= last, notes.all(note => note.entered.year <= first)
   claim succeeds
     == (notes.all(note => policy.tables.has(note.entry.element))
       and notes.any(note => policy.prices.has(note.entry.element)))
   claim if succeeds { result.size == last - first + 1 }
-  claim if succeeds { result.all(year => has_totals_of(year.parts, notes)) }
+  claim if succeeds { result.all(round => has_totals_of(round.parts, notes)) }
   claim if succeeds and budget is some(yearly) {
     every ahead in 0..result.size { spending(result[..ahead + 1]) <= yearly * (ahead + 1) }
   }
 
   claim if succeeds {
     start = forecast.run(notes, policy.tables, first, first)[0].parts
-    every ahead, year in result {
+    every ahead, round in result {
       is_planned(
         before_work(start, result, policy, ahead),
-        year,
+        round,
         policy,
         budget is not none,
         unspent(result[..ahead + 1], budget),
@@ -124,9 +123,9 @@ pub fn run(
   }
 
   claim if succeeds {
-    every ahead, year in result {
+    every ahead, round in result {
       leaves_only_the_unaffordable(
-        year,
+        round,
         policy,
         budget is not none,
         unspent(result[..ahead + 1], budget),
@@ -163,34 +162,34 @@ pub fn run(
   spec start = parts
   if not notes.any(note => policy.prices.has(note.entry.element)) { fail NoCost {} }
 
-  var years = List<Year>(), due_since = due_at_start(notes, policy, first), spent: Money = 0
+  var rounds = List<Round>(), due_since = due_at_start(notes, policy, first), spent: Money = 0
   for ahead in 0..last - first + 1 {
-    invariant years.size == ahead and spent == spending(years)
-    invariant parts == before_work(start, years, policy, ahead)
-    invariant has_totals_of(parts, notes) and years.all(year => has_totals_of(year.parts, notes))
+    invariant rounds.size == ahead and spent == spending(rounds)
+    invariant parts == before_work(start, rounds, policy, ahead)
+    invariant has_totals_of(parts, notes) and rounds.all(round => has_totals_of(round.parts, notes))
 
     // The prover can find this one, but it's why the money below is never negative.
     invariant if budget is some(yearly) {
-      every done in 0..ahead { spending(years[..done + 1]) <= yearly * (done + 1) }
+      every done in 0..ahead { spending(rounds[..done + 1]) <= yearly * (done + 1) }
     }
 
-    invariant every done, year in years {
+    invariant every done, round in rounds {
       is_planned(
-        before_work(start, years, policy, done),
-        year,
+        before_work(start, rounds, policy, done),
+        round,
         policy,
         budget is not none,
-        unspent(years[..done + 1], budget),
+        unspent(rounds[..done + 1], budget),
       )
     }
 
-    invariant if ahead > 0 { health.have_worn(years[ahead - 1].parts, parts) }
+    invariant if ahead > 0 { health.have_worn(rounds[ahead - 1].parts, parts) }
 
     invariant every done in 0..=ahead {
       every at, note in notes {
-        if is_left_alone(years[..done], at) {
+        if is_left_alone(rounds[..done], at) {
           forecast.is_in_year(
-            before_work(start, years, policy, done)[at],
+            before_work(start, rounds, policy, done)[at],
             note,
             policy.tables,
             first + done,
@@ -200,29 +199,29 @@ pub fn run(
     }
 
     money: Money? = if budget is some(yearly) { i128(yearly) * (ahead + 1) - spent } else { none }
-    year = work(parts, due_jobs(parts, policy, due_since, first + ahead), money)
-    spent += year.cost()
-    due_since = Map.of(year.waiting, job => (job.note, job.due))
-    parts = forecast.next_year(forecast.Year { parts: year.parts }, policy.tables).parts
-    years.push(year)
+    round = work(parts, due_jobs(parts, policy, due_since, first + ahead), money)
+    spent += round.cost()
+    due_since = Map.of(round.waiting, job => (job.note, job.due))
+    parts = forecast.next_year(forecast.Snapshot { parts: round.parts }, policy.tables).parts
+    rounds.push(round)
   }
 
-  prove every ahead in 0..years.size {
+  prove every ahead in 0..rounds.size {
     leaves_only_the_unaffordable(
-      years[ahead],
+      rounds[ahead],
       policy,
       budget is not none,
-      unspent(years[..ahead + 1], budget),
+      unspent(rounds[..ahead + 1], budget),
     )
   } by {
     planning_leaves_only_the_unaffordable(
-      before_work(start, years, policy, ahead),
-      years[ahead],
+      before_work(start, rounds, policy, ahead),
+      rounds[ahead],
       policy,
       budget is not none,
-      unspent(years[..ahead + 1], budget),
+      unspent(rounds[..ahead + 1], budget),
     )
   }
 
-  years
+  rounds
 }

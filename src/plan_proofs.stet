@@ -17,7 +17,7 @@ spec fn price(part: Part, policy: Policy) -> Int {
 
 spec fn cost(jobs: [Job]) -> Int { jobs.sum(job => job.cost) }
 
-spec fn spending(years: [Year]) -> Int { years.sum(year => cost(year.repairs)) }
+spec fn spending(rounds: [Round]) -> Int { rounds.sum(round => cost(round.repairs)) }
 
 spec fn has_job(jobs: [Job], note: Int) -> Bool { jobs.any(job => job.note == note) }
 
@@ -38,40 +38,46 @@ spec fn is_made_good(before: Part, after: Part) -> Bool {
 }
 
 // Whether the parts that were repaired are wholly good, and the others are as they were.
-spec fn is_worked(before: [Part], year: Year) -> Bool {
-  year.parts.size == before.size and every at, part in before {
-    if has_job(year.repairs, at) {
-      is_made_good(part, year.parts[at])
+spec fn is_worked(before: [Part], round: Round) -> Bool {
+  round.parts.size == before.size and every at, part in before {
+    if has_job(round.repairs, at) {
+      is_made_good(part, round.parts[at])
     } else {
-      year.parts[at] == part
+      round.parts[at] == part
     }
   }
 }
 
-// Whether the year repaired only parts that were due, each at its price, and left none that's due
+// Whether the round repaired only parts that were due, each at its price, and left none that's due
 // and that the money would still cover.
-spec fn is_planned(before: [Part], year: Year, policy: Policy, has_limit: Bool, left: Int) -> Bool {
-  is_worked(before, year)
-    and year.repairs.all(job => is_called_for(job, before, policy))
+spec fn is_planned(
+  before: [Part],
+  round: Round,
+  policy: Policy,
+  has_limit: Bool,
+  left: Int,
+) -> Bool {
+  is_worked(before, round)
+    and round.repairs.all(job => is_called_for(job, before, policy))
     and every at, part in before {
-      if is_due(part, policy) and not has_job(year.repairs, at) {
+      if is_due(part, policy) and not has_job(round.repairs, at) {
         has_limit and price(part, policy) > left
       }
     }
 }
 
 // The parts before the work of the year that's `ahead` of the first, in which they were `start`.
-spec fn before_work(start: [Part], years: [Year], policy: Policy, ahead: Int) -> [Part] {
-  if 0 < ahead <= years.size {
-    forecast.a_year_on(years[ahead - 1].parts, policy.tables)
+spec fn before_work(start: [Part], rounds: [Round], policy: Policy, ahead: Int) -> [Part] {
+  if 0 < ahead <= rounds.size {
+    forecast.a_year_on(rounds[ahead - 1].parts, policy.tables)
   } else {
     start
   }
 }
 
-// What's left of the budgets so far, after these years.
-spec fn unspent(years: [Year], budget: Budget?) -> Int {
-  (budget else 0) * years.size - spending(years)
+// What's left of the budgets so far, after these rounds.
+spec fn unspent(rounds: [Round], budget: Budget?) -> Int {
+  (budget else 0) * rounds.size - spending(rounds)
 }
 
 // Whether these are the notes' elements, each with its note's total.
@@ -86,32 +92,32 @@ spec fn has_totals_of(parts: [Part], notes: [Note]) -> Bool {
   }
 }
 
-// Whether each note that's still due after the year's work costs more than what's left.
+// Whether each note that's still due after the round costs more than what's left.
 spec fn leaves_only_the_unaffordable(
-  year: Year,
+  round: Round,
   policy: Policy,
   has_limit: Bool,
   left: Int,
 ) -> Bool {
-  every part in year.parts {
+  every part in round.parts {
     if is_due(part, policy) { has_limit and price(part, policy) > left }
   }
 }
 
 proof fn planning_leaves_only_the_unaffordable(
   before: [Part],
-  year: Year,
+  round: Round,
   policy: Policy,
   has_limit: Bool,
   left: Int,
 ) {
-  require is_planned(before, year, policy, has_limit, left)
-  claim leaves_only_the_unaffordable(year, policy, has_limit, left)
+  require is_planned(before, round, policy, has_limit, left)
+  claim leaves_only_the_unaffordable(round, policy, has_limit, left)
 }
 
-// Whether this note is repaired in none of these years.
-spec fn is_left_alone(years: [Year], note: Int) -> Bool {
-  every year in years { not has_job(year.repairs, note) }
+// Whether this note is repaired in none of these rounds.
+spec fn is_left_alone(rounds: [Round], note: Int) -> Bool {
+  every round in rounds { not has_job(round.repairs, note) }
 }
 
 // Whether there can be a plan for these notes.
@@ -130,16 +136,16 @@ pub proof fn index_rises_only_with_a_repair(
 ) {
   require 1 <= ahead <= last - first, can_plan(notes, policy, first)
   claim {
-    years = run(notes, policy, first, last, budget)
-    if years[ahead].repairs.is_empty()
-        and health.index(years[ahead - 1].parts, policy.weights) is some(earlier) {
-      health.index(years[ahead].parts, policy.weights) is some(later) and later <= earlier
+    rounds = run(notes, policy, first, last, budget)
+    if rounds[ahead].repairs.is_empty()
+        and health.index(rounds[ahead - 1].parts, policy.weights) is some(earlier) {
+      health.index(rounds[ahead].parts, policy.weights) is some(later) and later <= earlier
     }
   }
 
-  years = run(notes, policy, first, last, budget)
-  if years[ahead].repairs.is_empty() {
-    health.wear_never_raises_the_index(years[ahead - 1].parts, years[ahead].parts, policy.weights)
+  rounds = run(notes, policy, first, last, budget)
+  if rounds[ahead].repairs.is_empty() {
+    health.wear_never_raises_the_index(rounds[ahead - 1].parts, rounds[ahead].parts, policy.weights)
   }
 }
 
@@ -158,39 +164,39 @@ pub proof fn first_repair_is_on_time(
 
   spec note = notes[at]
   spec trigger = policy.trigger_for(note.entry.element)
-  claim if run(notes, policy, first, last, none) returns years
+  claim if run(notes, policy, first, last, none) returns rounds
       and forecast.run(notes, policy.tables, first, first) returns _
-      and forecast.run([note], policy.tables, note.entered.year, last) returns own_years
-      and forecast.years_until_repair(own_years, 0, trigger) returns repair_age {
-    match repair_age {
-      some(age) => {
-        ahead = max(note.entered.year + age - first, 0)
-        is_left_alone(years[..ahead], at) and has_job(years[ahead].repairs, at)
+      and forecast.of_note(note, policy.tables, last) returns own
+      and own.repair_year(trigger) returns repair_year {
+    match repair_year {
+      some(year) => {
+        ahead = max(year - first, 0)
+        is_left_alone(rounds[..ahead], at) and has_job(rounds[ahead].repairs, at)
       }
-      none => is_left_alone(years, at)
+      none => is_left_alone(rounds, at)
     }
   }
 
-  if run(notes, policy, first, last, none) returns years
+  if run(notes, policy, first, last, none) returns rounds
       and forecast.run(notes, policy.tables, first, first) returns unrepaired
-      and forecast.run([note], policy.tables, note.entered.year, last) returns own_years
-      and forecast.years_until_repair(own_years, 0, trigger) returns repair_age {
+      and forecast.of_note(note, policy.tables, last) returns own
+      and own.repair_year(trigger) returns repair_year {
     start = unrepaired[0].parts
-    if years.find_where(year => has_job(year.repairs, at)) is some(ahead) {
-      prove is_left_alone(years[..ahead], at)
-      prove before_work(start, years, policy, ahead)[at]
-        == own_years[first + ahead - note.entered.year].parts[0]
-      prove is_due(before_work(start, years, policy, ahead)[at], policy)
-      prove repair_age is some(age) and note.entered.year + age <= first + ahead
+    if rounds.find_where(round => has_job(round.repairs, at)) is some(ahead) {
+      prove is_left_alone(rounds[..ahead], at)
+      prove before_work(start, rounds, policy, ahead)[at]
+        == own.years[first + ahead - own.first].parts[0]
+      prove is_due(before_work(start, rounds, policy, ahead)[at], policy)
+      prove repair_year is some(year) and year <= first + ahead
     }
 
-    if repair_age is some(age) {
-      ahead = max(note.entered.year + age - first, 0)
-      forecast.health_never_rises(own_years, 0, age, first + ahead - note.entered.year)
-      prove is_left_alone(years[..ahead], at)
-      prove before_work(start, years, policy, ahead)[at]
-        == own_years[first + ahead - note.entered.year].parts[0]
-      prove is_due(before_work(start, years, policy, ahead)[at], policy)
+    if repair_year is some(year) {
+      ahead = max(year - first, 0)
+      forecast.health_never_rises(own.years, 0, year - own.first, first + ahead - own.first)
+      prove is_left_alone(rounds[..ahead], at)
+      prove before_work(start, rounds, policy, ahead)[at]
+        == own.years[first + ahead - own.first].parts[0]
+      prove is_due(before_work(start, rounds, policy, ahead)[at], policy)
     }
   }
 }

@@ -6,27 +6,27 @@ import ./health { Part }
 import ./notes { Note, Notes }
 import ./outlook
 import ./owner { Policy }
-import ./plan { Budget, Job, Year }
+import ./plan { Budget, Job, Round }
 import ./reports
 
-fn repairs(notes: [Note], years: [Year], first: time.Year) -> Text {
+fn repairs(notes: [Note], rounds: [Round], first: time.Year) -> Text {
   var rows: List<List<Text>> = [["Year", "Span", "Element", "Due", "Health", "Cost"]]
-  for ahead, year in years {
-    for job in year.repairs {
+  for ahead, round in rounds {
+    for job in round.repairs {
       note = notes[job.note]
       label = note.entry.element.label()
       rows.push(["{first + ahead}", note.span, label, "{job.due}", "{job.health}", "{job.cost}"])
     }
   }
 
-  total = "Total cost: {years.sum(year => year.cost())}\n"
+  total = "Total cost: {rounds.sum(round => round.cost())}\n"
   if rows.size == 1 { return total }
   unicode.format_table(rows, [:left, :left, :left, :right, :right, :right]) + total
 }
 
 fn index_table(
   notes: [Note],
-  years: [Year],
+  rounds: [Round],
   first: time.Year,
   policy: Policy,
   horizon: Horizon,
@@ -35,7 +35,7 @@ fn index_table(
   var rows: List<List<Text>> = [["Year", "Without repairs", "With repairs"]]
   for ahead in outlook.milestones(horizon, 5) {
     without = reports.index_of(unrepaired[ahead].parts, policy.weights)
-    repaired = reports.index_of(years[ahead].parts, policy.weights)
+    repaired = reports.index_of(rounds[ahead].parts, policy.weights)
     rows.push(["{first + ahead}", "{without}", "{repaired}"])
   }
 
@@ -64,15 +64,15 @@ pub fn of_bridge(
 
   ordered = notes.in_order()
   last = first + horizon
-  years = plan.run(ordered, policy, first, last, budget)
+  rounds = plan.run(ordered, policy, first, last, budget)
 
   limit = if budget is some(yearly) { "{yearly} a year" } else { "no limit" }
   var sections: List<Text> = [
-    "Repair plan from {first} to {last}, with {limit}\n" + repairs(ordered, years, first),
-    index_table(ordered, years, first, policy, horizon),
+    "Repair plan from {first} to {last}, with {limit}\n" + repairs(ordered, rounds, first),
+    index_table(ordered, rounds, first, policy, horizon),
   ]
-  waiting = years[horizon].waiting.map(job => waiting_line(ordered[job.note], job, last))
-  left_out = waiting.join("") + no_cost_line(years[0].parts, policy)
+  waiting = rounds[horizon].waiting.map(job => waiting_line(ordered[job.note], job, last))
+  left_out = waiting.join("") + no_cost_line(rounds[0].parts, policy)
   if not left_out.is_empty() { sections.push(left_out) }
   sections.join("\n")
 }
