@@ -63,6 +63,15 @@ pub spec fn is_in_year(part: Part, note: Note, tables: Map<Element, Table>, year
     and part.states == worn(yearly, States.of(note.entry), year - note.entered.year)
 }
 
+// The notes as they are in that calendar year, if each has a table.
+pub spec fn in_year(notes: [Note], tables: Map<Element, Table>, year: Int) -> [Part] {
+  notes.map(note => if tables.get(note.entry.element) is some(yearly) {
+    Part { ..note.part(), states: worn(yearly, States.of(note.entry), year - note.entered.year) }
+  } else {
+    note.part()
+  })
+}
+
 fn aged(note: Note, tables: Map<Element, Table>, year: Int) -> Part {
   require tables.has(note.entry.element), note.entered.year <= year
   claim is_in_year(result, note, tables, year)

@@ -1,5 +1,5 @@
 // Decides which notes are repaired in which year.
-part plan_proofs
+part plan_rules, plan_proofs
 
 import time
 import ./costs { Money }
@@ -91,7 +91,7 @@ fn work(parts: [Part], jobs: [Job], money: Money?) -> Round {
 }
 
 // Returns a round for each calendar year from `first` to `last`. Of two notes that are equally
-// pressing, the earlier in `notes` is tried first.
+// pressing, the earlier in `notes` is tried first. The rules that it claims are in plan_rules.stet.
 pub fn run(
   notes: [Note],
   policy: Policy,
@@ -100,105 +100,36 @@ pub fn run(
   budget: Budget?,
 ) -> List<Round> {
   require first <= last, notes.all(note => note.entered.year <= first)
-  claim succeeds
-    == (notes.all(note => policy.tables.has(note.entry.element))
-      and notes.any(note => policy.prices.has(note.entry.element)))
+  spec start = forecast.in_year(notes, policy.tables, first)
+  claim succeeds == can_plan(notes, policy, first)
   claim if succeeds { result.size == last - first + 1 }
-  claim if succeeds { result.all(round => has_totals_of(round.parts, notes)) }
-  claim if succeeds and budget is some(yearly) {
-    every ahead in 0..result.size { spending(result[..ahead + 1]) <= yearly * (ahead + 1) }
-  }
-
+  claim if succeeds { keeps_totals(result, notes) }
+  claim if succeeds { keeps_to_the_budget(result, budget) }
+  claim if succeeds { repairs_what_is_due(result, start, policy, budget) }
+  claim if succeeds { leaves_only_the_unaffordable(result, policy, budget) }
+  claim if succeeds { improves_only_by_repairs(result) }
   claim if succeeds {
-    start = forecast.run(notes, policy.tables, first, first)[0].parts
-    every ahead, round in result {
-      is_planned(
-        before_work(start, result, policy, ahead),
-        round,
-        policy,
-        budget is not none,
-        unspent(result[..ahead + 1], budget),
-      )
-    }
-  }
-
-  claim if succeeds {
-    every ahead, round in result {
-      leaves_only_the_unaffordable(
-        round,
-        policy,
-        budget is not none,
-        unspent(result[..ahead + 1], budget),
-      )
-    }
-  }
-
-  claim if succeeds {
-    every ahead in 1..result.size {
-      if result[ahead].repairs.is_empty() {
-        health.have_worn(result[ahead - 1].parts, result[ahead].parts)
-      }
-    }
-  }
-
-  // Until its first repair, a note is as a forecast has it.
-  claim if succeeds {
-    start = forecast.run(notes, policy.tables, first, first)[0].parts
-    every ahead in 0..result.size {
-      every at, note in notes {
-        if is_left_alone(result[..ahead], at) {
-          forecast.is_in_year(
-            before_work(start, result, policy, ahead)[at],
-            note,
-            policy.tables,
-            first + ahead,
-          )
-        }
-      }
-    }
+    wears_as_forecast_until_repaired(result, start, notes, policy, first)
   }
 
   var parts = forecast.run(notes, policy.tables, first, first)[0].parts
-  spec start = parts
   if not notes.any(note => policy.prices.has(note.entry.element)) { fail NoCost {} }
 
   var rounds = List<Round>(), due_since = due_at_start(notes, policy, first), spent: Money = 0
   for ahead in 0..last - first + 1 {
     invariant rounds.size == ahead and spent == spending(rounds)
     invariant parts == before_work(start, rounds, policy, ahead)
-    invariant has_totals_of(parts, notes) and rounds.all(round => has_totals_of(round.parts, notes))
+    invariant has_totals_of(parts, notes) and keeps_totals(rounds, notes)
 
     // The prover can find this one, but it's why the money below is never negative.
-    invariant if budget is some(yearly) {
-      every done in 0..ahead { spending(rounds[..done + 1]) <= yearly * (done + 1) }
-    }
-
-    invariant every done, round in rounds {
-      is_planned(
-        before_work(start, rounds, policy, done),
-        round,
-        policy,
-        budget is not none,
-        unspent(rounds[..done + 1], budget),
-      )
-    }
-
+    invariant keeps_to_the_budget(rounds, budget)
+    invariant repairs_what_is_due(rounds, start, policy, budget)
     invariant if ahead > 0 { health.have_worn(rounds[ahead - 1].parts, parts) }
+    invariant improves_only_by_repairs(rounds)
+    invariant is_as_forecast(parts, rounds, notes, policy, first)
+    invariant wears_as_forecast_until_repaired(rounds, start, notes, policy, first)
 
-    invariant every done in 0..=ahead {
-      every at, note in notes {
-        if is_left_alone(rounds[..done], at) {
-          forecast.is_in_year(
-            before_work(start, rounds, policy, done)[at],
-            note,
-            policy.tables,
-            first + done,
-          )
-        }
-      }
-    }
-
-    money: Money? = if budget is some(yearly) { i128(yearly) * (ahead + 1) - spent } else { none }
+    money: Money? = budget.map(yearly => i128(yearly) * (ahead + 1) - spent)
     round = work(parts, due_jobs(parts, policy, due_since, first + ahead), money)
     spent += round.cost()
     due_since = Map.of(round.waiting, job => (job.note, job.due))
@@ -206,22 +137,6 @@ pub fn run(
     rounds.push(round)
   }
 
-  prove every ahead in 0..rounds.size {
-    leaves_only_the_unaffordable(
-      rounds[ahead],
-      policy,
-      budget is not none,
-      unspent(rounds[..ahead + 1], budget),
-    )
-  } by {
-    planning_leaves_only_the_unaffordable(
-      before_work(start, rounds, policy, ahead),
-      rounds[ahead],
-      policy,
-      budget is not none,
-      unspent(rounds[..ahead + 1], budget),
-    )
-  }
-
+  proof planning_leaves_only_the_unaffordable(rounds, start, policy, budget)
   rounds
 }
