@@ -74,7 +74,7 @@ fn parse_amount(word: Str) -> Amount {
 }
 
 fn parse_percentage(word: Str) -> Amount {
-  entries.read_amount(word.trim_suffix("%")) else fail Mistake.not_a_percentage(word)
+  percentages.read(word) else fail Mistake.not_a_percentage(word)
 }
 
 // A slip says that the whole line could be read, so a mix is looked for only after that.
@@ -85,10 +85,7 @@ fn parse_percentages(states: [Str; 4]) -> [Amount; 4] {
     parse_percentage(states[2]),
     parse_percentage(states[3]),
   ]
-  for at, word in states {
-    if given[at] != 0 and not word.ends_with("%") { fail Slip.mixed }
-  }
-
+  if states.any(word => percentages.lacks_its_sign(word)) { fail Slip.mixed }
   given
 }
 

@@ -73,6 +73,11 @@ fn quantity(amount: Amount) -> Quantity {
 
 fn is_whole(amount: Amount) -> Bool { amount % 1 == 0 }
 
+// Whether one state of this element can have this amount. `check` says what's wrong if it can't.
+pub fn is_possible(element: Element, amount: Amount) -> Bool {
+  0 <= amount <= max_quantity and (element.unit() != :each or is_whole(amount))
+}
+
 spec fn is_sound(element: Element, figures: Figures) -> Bool {
   states = [figures.good.units, figures.fair.units, figures.poor.units, figures.severe.units]
   0 < figures.total <= 1_000_000_000

@@ -2,6 +2,12 @@
 import ./elements { Element }
 import ./entries { Amount, Entry, Figures, Slip }
 
+// Reads a percentage, with or without its %.
+pub fn read(word: Str) -> Amount? { entries.read_amount(word.trim_suffix("%")) }
+
+// Whether this word is a quantity that can't be among percentages. Only a 0 may go without its %.
+pub fn lacks_its_sign(word: Str) -> Bool { not word.ends_with("%") and read(word) != 0 }
+
 // The least that a quantity of this element can change by, in hundredths.
 spec fn step(element: Element) -> Int {
   if element.group == :bearing { 100 } else { 1 }

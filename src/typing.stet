@@ -1,9 +1,10 @@
 // What the line editor shows and offers while a line is being typed.
 import extra/term_ui as ui
 import extra/tui
-import ./commands { Mistake }
-import ./elements
-import ./entries { Entry, Slip, short }
+import ./commands
+import ./elements { Element }
+import ./entries { Amount, Entry, short }
+import ./percentages
 
 // Writes an entry as it would be typed.
 pub fn line_for(entry: Entry) -> Text {
@@ -25,37 +26,62 @@ pub fn validate(text: Str) -> ui.Validation {
 
 type Verdict = undecided | adds_up | has_slip
 
-fn judge(line: Str) -> Verdict {
-  verdict = judge_words(line)
+// The words of a line, taken as an entry that may be only partly typed.
+data Draft { name: Str, total: Str, states: List<Str>, is_mid_word: Bool }
 
-  // The last word may be a percentage whose % is still to come.
-  if verdict == :has_slip and judge_words(line + "%") != :has_slip { :undecided } else { verdict }
+const states_in_an_entry = 4
+
+// Whether these states make the whole, or can once the rest are typed.
+fn can_make(whole: Amount, states: [Amount]) -> Bool {
+  if states.any(amount => amount < 0 or amount > whole) { return false }
+  if states.size < states_in_an_entry { return states.sum() <= whole }
+  states.size == states_in_an_entry and states.sum() == whole
 }
 
-// Judges an entry that may be only partly typed, by taking its missing states as 0.
-fn judge_words(line: Str) -> Verdict {
-  missing = 6 - line.words().count()
+fn Draft.could_be_quantities(self, element: Element, total: Amount) -> Bool {
+  amounts = @states.filter_map(word => entries.read_amount(word))
+  amounts.size == @states.size
+    and amounts.all(amount => entries.is_possible(element, amount))
+    and can_make(total, amounts)
+}
+
+fn Draft.could_be_percentages(self) -> Bool {
+  // The % of the word that's being typed may be still to come.
+  ended = if @is_mid_word { @states[..@states.size - 1] } else { @states[..] }
+  amounts = @states.filter_map(word => percentages.read(word))
+  amounts.size == @states.size
+    and not ended.any(word => percentages.lacks_its_sign(word))
+    and can_make(100, amounts)
+}
+
+fn Draft.could_come_right(self) -> Bool {
+  // Two words that name no element may be meant as a command, such as years 0.
+  element = elements.identify(@name) catch _ { return @states.is_empty() }
+  total = entries.read_amount(@total) else return false
+  total > 0
+    and entries.is_possible(element, total)
+    and (@could_be_quantities(element, total) or @could_be_percentages())
+}
+
+// Returns none until there's a total to judge, and for a paste of several lines.
+fn Draft.of(line: Str) -> Draft? {
+  words = line.words().list()
+  [name, total, ..] = words[..] else return none
+  states = copy words[2..]
 
   // A total is judged only once it's ended, since 0 may be the start of 0.5.
-  has_total = missing < 4 or missing == 4 and line.ends_with(" ")
-  if not has_total or line.contains("\n") { return :undecided }
+  if states.is_empty() and not line.ends_with(" ") or line.contains("\n") { return none }
+  Draft { name, total, states, is_mid_word: line.trim_end() == line }
+}
 
-  command = commands.parse(line + " 0".repeat(max(missing, 0))) catch refusal {
-    return match refusal {
-      // A short sum can hide another slip, so try it with the rest in the next state.
-      Slip(:wrong_sum(sum, total)) if sum < total and missing > 0 => {
-        finished = "{line} {short(total - sum)}" + " 0".repeat(missing - 1)
-        if judge_words(finished) == :adds_up { :undecided } else { :has_slip }
-      }
-      Slip(:wrong_percentages(sum)) if sum < 100 and missing > 0 => :undecided
-      Slip(_) | Mistake(:not_a_quantity(_)) => :has_slip
-
-      // Two words may be a whole command, such as years 5.
-      else => if missing == 4 { :undecided } else { :has_slip }
-    }
+// Only the parser can say that a line adds up. One that it refuses may just be unfinished.
+fn judge(line: Str) -> Verdict {
+  draft = Draft.of(line) else return :undecided
+  command = commands.parse(line) catch _ {
+    return if draft.could_come_right() { :undecided } else { :has_slip }
   }
 
-  if command is :enter(_) and missing == 0 { :adds_up } else { :undecided }
+  if command is :enter(_) { :adds_up } else { :undecided }
 }
 
 pub fn highlight(line: Str) -> List<tui.StyledRange> {
