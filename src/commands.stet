@@ -111,8 +111,8 @@ fn suggests_one_element(word: Str) -> Bool {
   true
 }
 
-// Whether a line was likely meant as an entry. It's a guess, so it only chooses how to word a
-// refusal.
+// Whether a line that was refused as an entry was likely meant as one. It's a guess, so it only
+// chooses how to word the refusal.
 fn looks_like_entry(words: [Str]) -> Bool {
   [first, ..] = words else return false
   if elements.named(first) is not none { return true }
@@ -158,7 +158,9 @@ pub fn parse(line: Str) -> Command {
     ("plan", []) => :plan(none)
     ("plan", [budget]) => :plan(parse_budget(budget))
     ("plan", _) => fail Mistake.usage(plan_form)
-    _ if looks_like_entry(words) => :enter(parse_entry(words))
-    else => fail NotUnderstood { word: first }
+    else => :enter(parse_entry(words) catch mistake {
+      if looks_like_entry(words) { fail mistake }
+      fail NotUnderstood { word: first }
+    })
   }
 }

@@ -27,6 +27,14 @@ test "scattered letters are refused wherever an element belongs, with what they 
   expect refusal("silt 9 9 0") == "expected ELEMENT TOTAL GOOD FAIR POOR SEVERE"
 }
 
+test "a line that's refused is called an entry only if it looks like one" {
+  expect refusal(each("elast 8 6 1", "17 9 9", "concrete-deck")) == "expected {entry_form}"
+  expect refusal("xyz 9 9 0 0 0") == "no element matches 'xyz'"
+  line =
+    each("elast 8 6", "xyz 9 9 0 0", "elast is worn at both ends", "spna 2 of the north approach")
+  expect refusal(line) == "'{line.cut(' ').0}' isn't a command; type help to list them"
+}
+
 test "a quantity is never rounded or guessed at" {
   word = each("1O", "1e1", "9.999", "1,5", "-", ".")
   expect refusal("12 10 {word} 0 0 0")
