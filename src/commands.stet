@@ -91,7 +91,7 @@ fn parse_percentages(states: [Str; 4]) -> [Amount; 4] {
 
 fn parse_entry(words: [Str]) -> Entry {
   [name, total, good, fair, poor, severe] = words else fail Mistake.usage(entry_form)
-  element = elements.identify(name)
+  element = elements.unambiguous_match(name)
   states = [good, fair, poor, severe]
   if states.any(word => word.has('%')) {
     return percentages.check(element, parse_amount(total), parse_percentages(states))
@@ -107,7 +107,10 @@ fn parse_entry(words: [Str]) -> Entry {
 }
 
 fn suggests_one_element(word: Str) -> Bool {
-  _ = elements.identify(word) catch elements.Unidentified(e) { return e.candidates.size == 1 }
+  _ = elements.unambiguous_match(word) catch elements.Unidentified(e) {
+    return e.candidates.size == 1
+  }
+
   true
 }
 
@@ -115,7 +118,7 @@ fn suggests_one_element(word: Str) -> Bool {
 // chooses how to word the refusal.
 fn looks_like_entry(words: [Str]) -> Bool {
   [first, ..] = words else return false
-  if elements.named(first) is not none { return true }
+  if elements.exact_match(first) is not none { return true }
 
   numbers = words.count(word => word.trim_suffix("%").to_float() is not none)
   numbers >= 5 or numbers >= 3 and (first.to_int() is not none or suggests_one_element(first))
@@ -143,7 +146,7 @@ pub fn parse(line: Str) -> Command {
     ("find", letters) => :find(letters.join(" "))
     ("span", []) => :spans
     ("span", name) => :span(span_names.parse(name))
-    ("remove", [name]) => :remove(elements.identify(name))
+    ("remove", [name]) => :remove(elements.unambiguous_match(name))
     ("remove", _) => fail Mistake.usage("remove ELEMENT")
     ("rollup", []) => :rollup(none)
     ("rollup", [date]) => :rollup(Date.parse(date) else fail Mistake.usage(rollup_form))
@@ -153,7 +156,7 @@ pub fn parse(line: Str) -> Command {
     ("years", [count]) => :years(parse_horizon(count))
     ("years", _) => fail Mistake.usage(years_form)
     ("forecast", []) => :forecast(none)
-    ("forecast", [name]) => :forecast(elements.identify(name))
+    ("forecast", [name]) => :forecast(elements.unambiguous_match(name))
     ("forecast", _) => fail Mistake.usage("forecast, or forecast ELEMENT")
     ("plan", []) => :plan(none)
     ("plan", [budget]) => :plan(parse_budget(budget))

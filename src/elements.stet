@@ -1,4 +1,7 @@
 // The catalog of bridge elements, with the codes of the AASHTO element inspection manual.
+//
+// A `guess` takes scattered letters, so it's only for showing to the inspector. A `match` never
+// guesses, so a note may be changed by it.
 import extra/fuzzy
 
 pub table Unit  | symbol: Str {
@@ -77,7 +80,7 @@ pub fn Element.title(self) -> Text { @name.replace("_", "-") }
 pub fn Element.label(self) -> Text { "{@code} {@title()}" }
 
 // Returns the elements whose code and name have these letters in order, with the best match first.
-pub fn search(letters: Str) -> List<Element> {
+pub fn guess_from_letters(letters: Str) -> List<Element> {
   labels = Element.all.map(element => element.label())
   best = fuzzy.query(letters.lower_ascii()).best_match_indexes(labels, labels.size)
   best.map(index => Element.all[index])
@@ -101,22 +104,22 @@ pub Unidentified is Shown {
 }
 
 // Returns the element with exactly this code or name.
-pub fn named(word: Str) -> Element? {
+pub fn exact_match(word: Str) -> Element? {
   name = word.lower_ascii()
   Element.all.first_where(element => "{element.code}" == name or element.title() == name)
 }
 
 // Returns the elements that a word could stand for, with the best match first.
-pub fn could_mean(word: Str) -> List<Element> {
-  if not word.bytes.any(byte => byte.is_digit()) { return search(word) }
+pub fn guess_from_word(word: Str) -> List<Element> {
+  if not word.bytes.any(byte => byte.is_digit()) { return guess_from_letters(word) }
 
   // A mistyped code mustn't match a longer one, as 17 would match 107.
-  if named(word) is some(element) { [element] } else { [] }
+  if exact_match(word) is some(element) { [element] } else { [] }
 }
 
 // Returns the element that has this code or name, or whose name alone has the word unbroken. It
 // never guesses, since a wrong pick would overwrite another element's note.
-pub fn identify(word: Str) -> Element {
+pub fn unambiguous_match(word: Str) -> Element {
   claim if succeeds {
     typed = word.lower_ascii()
     typed == "{result.code}"
@@ -124,12 +127,12 @@ pub fn identify(word: Str) -> Element {
       or every element: Element { element.title().contains(typed) == (element == result) }
   }
 
-  if named(word) is some(element) { return element }
+  if exact_match(word) is some(element) { return element }
 
   letters = word.lower_ascii()
   unbroken = Element.all.filter(element => element.title().contains(letters))
   if unbroken.size == 1 { return unbroken[0] }
 
-  likely = could_mean(word).filter(element => unbroken.is_empty() or unbroken.has(element))
+  likely = guess_from_word(word).filter(element => unbroken.is_empty() or unbroken.has(element))
   fail Unidentified { word, candidates: likely }
 }

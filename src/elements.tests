@@ -1,9 +1,10 @@
 test "a few letters find an element, in either case" {
-  expect search("elast") == [:elastomeric_bearing, :sealed_assembly_joint, :unsealed_assembly_joint]
-  expect search("ELASTOM") == [:elastomeric_bearing]
-  expect search("steel girder") == [:steel_girder, :steel_box_girder]
-  expect search("xyz") == []
-  expect search("").size == Element.all.size
+  expect guess_from_letters("elast")
+    == [:elastomeric_bearing, :sealed_assembly_joint, :unsealed_assembly_joint]
+  expect guess_from_letters("ELASTOM") == [:elastomeric_bearing]
+  expect guess_from_letters("steel girder") == [:steel_girder, :steel_box_girder]
+  expect guess_from_letters("xyz") == []
+  expect guess_from_letters("").size == Element.all.size
 }
 
 test "the catalog is in order of code, and no code is used twice" {
@@ -70,19 +71,19 @@ test "each code keeps its name, its group and its unit" {
 
 test "every element is identified by its code and by its name" {
   for element in Element.all {
-    expect identify("{element.code}") == element
-    expect identify(element.title()) == element
+    expect unambiguous_match("{element.code}") == element
+    expect unambiguous_match(element.title()) == element
   }
 }
 
 test "letters identify an element only if they can mean no other" {
-  expect identify("elast") == :elastomeric_bearing
-  expect identify("Timber-R") == :timber_railing
-  expect identify("Timbrail") fails Unidentified { candidates: [:timber_railing], .. }
-  expect identify("17") fails Unidentified { candidates: [], .. }
-  expect identify("stgir") fails Unidentified { .. }
+  expect unambiguous_match("elast") == :elastomeric_bearing
+  expect unambiguous_match("Timber-R") == :timber_railing
+  expect unambiguous_match("Timbrail") fails Unidentified { candidates: [:timber_railing], .. }
+  expect unambiguous_match("17") fails Unidentified { candidates: [], .. }
+  expect unambiguous_match("stgir") fails Unidentified { .. }
 
-  message = "{identify("railing").code}" catch e { "{e}" }
+  message = "{unambiguous_match("railing").code}" catch e { "{e}" }
   expect message.starts_with("'railing' could be 330 metal-railing, ")
   expect message.ends_with(" and 1 more")
 }
@@ -107,7 +108,7 @@ test "letters from a name give the one element that has them unbroken, or list a
   unbroken = Element.all.filter(each => each.title().contains(letters))
   scattered = Element.all.filter(each => has_in_order(each.title(), letters))
 
-  found = identify(if is_capital { letters.upper_ascii() } else { letters }) catch e {
+  found = unambiguous_match(if is_capital { letters.upper_ascii() } else { letters }) catch e {
     expect unbroken.size != 1
     expect e.candidates.sorted_by(each => each.code)
       == if unbroken.is_empty() { scattered } else { unbroken }
@@ -123,13 +124,13 @@ test "every part of a name picks that element, unless another name has it too" {
   for start in 0..name.size {
     for end in start + 1..=name.size {
       part = name[start..end]
-      if named(part) is not none { continue }
+      if exact_match(part) is not none { continue }
 
       is_shared = Element.all.any(other => other != element and other.title().contains(part))
       if is_shared {
-        expect identify(part) fails Unidentified { .. }
+        expect unambiguous_match(part) fails Unidentified { .. }
       } else {
-        expect identify(part) == element
+        expect unambiguous_match(part) == element
       }
     }
   }

@@ -228,7 +228,7 @@ test "both forecasts name the first year in which a note's printed health is bel
 
   var repairs = List<Text>()
   for typed in standing(typing) {
-    element = elements.identify("{typed.kind.code}")
+    element = elements.unambiguous_match("{typed.kind.code}")
     note = recorded.find("{typed.span}", element) else panic("it was typed")
     report = of_note(note, inspected(), policy, years)
     lines = report.lines()

@@ -44,7 +44,7 @@ fn lines_of(text: Str) -> List<Line> {
 }
 
 fn Line.element(self, word: Str) -> Element {
-  elements.named(word) else fail @bad("no element has the code or name '{word}'")
+  elements.exact_match(word) else fail @bad("no element has the code or name '{word}'")
 }
 
 fn Line.row(self) -> [Int; 4] {

@@ -10,7 +10,7 @@ import ./states { States }
 pub const no_notes = "There are no notes yet.\n"
 
 pub fn matches(letters: Str) -> Text {
-  found = elements.search(letters)
+  found = elements.guess_from_letters(letters)
   if found.is_empty() { return "No element matches.\n" }
 
   rows = found.map(element => {

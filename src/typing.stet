@@ -56,7 +56,7 @@ fn Draft.could_be_percentages(self) -> Bool {
 
 fn Draft.could_come_right(self) -> Bool {
   // Two words that name no element may be meant as a command, such as years 0.
-  element = elements.identify(@name) catch _ { return @states.is_empty() }
+  element = elements.unambiguous_match(@name) catch _ { return @states.is_empty() }
   total = entries.read_amount(@total) else return false
   total > 0
     and entries.is_possible(element, total)
@@ -102,5 +102,8 @@ pub fn complete(before: Str) -> ui.Completions {
     return ui.no_completions(before)
   }
 
-  ui.Completions { start, candidates: elements.could_mean(letters).map(element => element.title()) }
+  ui.Completions {
+    start,
+    candidates: elements.guess_from_word(letters).map(element => element.title()),
+  }
 }

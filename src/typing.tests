@@ -124,7 +124,7 @@ test "Tab offers the element that a word means, and settles on no other than its
   word = positions.map(at => Text(source[at..at + 1])).join("")
 
   offered = complete(each("", "remove ", "forecast ") + word).candidates
-  meant = elements.identify(word) catch e {
+  meant = elements.unambiguous_match(word) catch e {
     expect (offered.size == 1) == (e.candidates.size == 1)
     if offered.size == 1 { expect offered[0] == e.candidates[0].title() }
     return
