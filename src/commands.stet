@@ -73,37 +73,29 @@ fn parse_amount(word: Str) -> Amount {
   entries.read_amount(word) else fail Mistake.not_a_quantity(word)
 }
 
-fn parse_percentage(word: Str) -> Amount {
+fn parse_state(word: Str, is_percentage: Bool) -> Amount {
+  if not is_percentage { return parse_amount(word) }
   percentages.read(word) else fail Mistake.not_a_percentage(word)
-}
-
-// A slip says that the whole line could be read, so a mix is looked for only after that.
-fn parse_percentages(states: [Str; 4]) -> [Amount; 4] {
-  given = [
-    parse_percentage(states[0]),
-    parse_percentage(states[1]),
-    parse_percentage(states[2]),
-    parse_percentage(states[3]),
-  ]
-  if states.any(word => percentages.lacks_its_sign(word)) { fail Slip.mixed }
-  given
 }
 
 fn parse_entry(words: [Str]) -> Entry {
   [name, total, good, fair, poor, severe] = words else fail Mistake.usage(entry_form)
   element = elements.unambiguous_match(name)
-  states = [good, fair, poor, severe]
-  if states.any(word => word.has('%')) {
-    return percentages.check(element, parse_amount(total), parse_percentages(states))
+  states = words[2..]
+  is_in_percentages = states.any(word => word.has('%'))
+  figures = Figures {
+    total: parse_amount(total),
+    good: parse_state(good, is_in_percentages),
+    fair: parse_state(fair, is_in_percentages),
+    poor: parse_state(poor, is_in_percentages),
+    severe: parse_state(severe, is_in_percentages),
   }
 
-  entries.check(element, Figures {
-    total: parse_amount(total),
-    good: parse_amount(good),
-    fair: parse_amount(fair),
-    poor: parse_amount(poor),
-    severe: parse_amount(severe),
-  })
+  if not is_in_percentages { return entries.check(element, figures) }
+
+  // A slip says that the whole line could be read, so a mix is looked for only after that.
+  if states.any(word => percentages.lacks_its_sign(word)) { fail Slip.mixed }
+  percentages.check(element, figures)
 }
 
 fn suggests_one_element(word: Str) -> Bool {

@@ -73,9 +73,16 @@ test "any element's percentages can be typed" (element: Element, total: u16, cut
   amount = Amount.units((Int(total) + 1) * if element.group == :bearing { 100 } else { 1 })
   zero = each("0", "0%")
   words = given.map(share => if share == 0 { Text(zero) } else { "{entries.short(share)}%" })
+  figures = Figures {
+    total: amount,
+    good: given[0],
+    fair: given[1],
+    poor: given[2],
+    severe: given[3],
+  }
 
   expect parse("{each("{element.code}", element.title())} {amount} {words.join(" ")}")
-    == :enter(percentages.check(element, amount, [given[0], given[1], given[2], given[3]]))
+    == :enter(percentages.check(element, figures))
 }
 
 test "a command may be in either case, and a span's name keeps its own" {

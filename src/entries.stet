@@ -9,8 +9,14 @@ pub const max_quantity: Amount = 1_000_000_000
 
 pub type Quantity = Amount where 0 <= it <= max_quantity
 
-// The numbers as they were typed, before any check.
+// A total and its four states, with no check, as they're typed or printed. The states are
+// quantities, except on their way to `percentages.check`.
 pub data Figures { total: Amount, good: Amount, fair: Amount, poor: Amount, severe: Amount }
+
+pub fn Figures.states(self) -> [Amount; 4] { [@good, @fair, @poor, @severe] }
+
+// Returns the five numbers in the order in which they're typed and printed.
+pub fn Figures.in_order(self) -> [Amount; 5] { [@total, @good, @fair, @poor, @severe] }
 
 pub type Entry {
   pub readonly element: Element,

@@ -13,12 +13,11 @@ spec fn step(element: Element) -> Int {
   if element.group == :bearing { 100 } else { 1 }
 }
 
-spec fn is_sound(element: Element, total: Amount, percentages: [Amount; 4]) -> Bool {
-  0 < total <= 1_000_000_000
-    and total.units % step(element) == 0
-    and percentages[0].units + percentages[1].units + percentages[2].units + percentages[3].units
-      == 10_000
-    and every percentage in percentages { percentage >= 0 }
+spec fn is_sound(element: Element, given: Figures) -> Bool {
+  0 < given.total <= 1_000_000_000
+    and given.total.units % step(element) == 0
+    and given.good.units + given.fair.units + given.poor.units + given.severe.units == 10_000
+    and every percentage in [given.good, given.fair, given.poor, given.severe] { percentage >= 0 }
 }
 
 // Whether a quantity is less than a hundredth, or one bearing, from its exact share of the total.
@@ -28,14 +27,15 @@ spec fn is_share(quantity: Amount, element: Element, total: Amount, percentage: 
     < 10_000 * step(element)
 }
 
-// The percentages are from good to severe, as they were typed.
-pub fn check(element: Element, total: Amount, percentages: [Amount; 4]) -> Entry {
+// `given` is a total, and the percentage of it that's in each state.
+pub fn check(element: Element, given: Figures) -> Entry {
+  spec percentages = [given.good, given.fair, given.poor, given.severe]
   claim never panics
-  claim succeeds == is_sound(element, total, percentages)
-  claim if succeeds { result.element == element and result.total == total }
+  claim succeeds == is_sound(element, given)
+  claim if succeeds { result.element == element and result.total == given.total }
   claim if succeeds {
     every at, quantity in [result.good, result.fair, result.poor, result.severe] {
-      is_share(quantity, element, total, percentages[at])
+      is_share(quantity, element, given.total, percentages[at])
     }
   }
 
@@ -47,24 +47,21 @@ pub fn check(element: Element, total: Amount, percentages: [Amount; 4]) -> Entry
   }
 
   // The element may have this total if all of it could be good.
+  total = given.total
   _ = entries.check(element, Figures { total, good: total, fair: 0, poor: 0, severe: 0 })
-  if not percentages.all(each => 0 <= each <= 100) { fail Slip.percentage_out_of_range }
-  sum = percentages.sum()
+  if not given.states().all(each => 0 <= each <= 100) { fail Slip.percentage_out_of_range }
+  sum = given.states().sum()
   if sum != 100 { fail Slip.wrong_percentages(sum) }
 
   // The split is in hundredths, so each bearing stands as one until it's done.
   scale = if element.unit() == :each { 100 } else { 1 }
 
   // A tie goes to the earlier weight. The worst state is first, so that a tie can't hide damage.
-  weights = [percentages[3].units, percentages[2].units, percentages[1].units, percentages[0].units]
+  weights = [given.severe.units, given.poor.units, given.fair.units, given.good.units]
   shares = Amount.units(total.units / scale).split_by_weights(weights)
     else panic("the percentages make 100")
+  [severe, poor, fair, good] =
+    shares.map(share => share * scale)[..] else panic("each weight has a share")
 
-  entries.check(element, Figures {
-    total,
-    good: shares[3] * scale,
-    fair: shares[2] * scale,
-    poor: shares[1] * scale,
-    severe: shares[0] * scale,
-  })
+  entries.check(element, Figures { total, good, fair, poor, severe })
 }

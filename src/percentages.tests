@@ -1,5 +1,10 @@
+fn entry_of(element: Element, total: Amount, percentages: [Amount; 4]) -> Entry {
+  [good, fair, poor, severe] = percentages
+  check(element, Figures { total, good, fair, poor, severe })
+}
+
 fn shares(element: Element, total: Amount, percentages: [Amount; 4]) -> [Amount; 4] {
-  entry = check(element, total, percentages)
+  entry = entry_of(element, total, percentages)
   [entry.good, entry.fair, entry.poor, entry.severe]
 }
 
@@ -23,24 +28,24 @@ test "a tie goes to the worse state, but never to one at 0%" {
 }
 
 test "the percentages must make exactly 100" {
-  expect check(:concrete_deck, 1, [99.99, 0, 0, 0]) fails :wrong_percentages(99.99)
-  expect check(:concrete_deck, 1, [100, 0, 0, 0.01]) fails :wrong_percentages(100.01)
-  expect check(:concrete_deck, 1, [110, -10, 0, 0]) fails :percentage_out_of_range
-  expect check(:concrete_deck, 1, [60, 50, 0, -10]) fails :percentage_out_of_range
+  expect entry_of(:concrete_deck, 1, [99.99, 0, 0, 0]) fails :wrong_percentages(99.99)
+  expect entry_of(:concrete_deck, 1, [100, 0, 0, 0.01]) fails :wrong_percentages(100.01)
+  expect entry_of(:concrete_deck, 1, [110, -10, 0, 0]) fails :percentage_out_of_range
+  expect entry_of(:concrete_deck, 1, [60, 50, 0, -10]) fails :percentage_out_of_range
   expect "{Slip.wrong_percentages(95)}" == "the percentages sum to 95, which is 5 short of 100"
   expect "{Slip.wrong_percentages(105)}" == "the percentages sum to 105, which is 5 over 100"
 }
 
 test "a total that the element can't have is refused, whatever the percentages make" {
   percentages: [Amount; 4] = [each(100, 70), 0, 0, 0]
-  expect check(:concrete_deck, 0, percentages) fails :no_total
-  expect check(:concrete_deck, -5, percentages) fails :negative
-  expect check(:concrete_deck, 1_000_000_000.01, percentages) fails :too_large
-  expect check(:pot_bearing, 7.5, percentages) fails :not_whole
+  expect entry_of(:concrete_deck, 0, percentages) fails :no_total
+  expect entry_of(:concrete_deck, -5, percentages) fails :negative
+  expect entry_of(:concrete_deck, 1_000_000_000.01, percentages) fails :too_large
+  expect entry_of(:pot_bearing, 7.5, percentages) fails :not_whole
 }
 
 test "no numbers make the check panic" (element: Element, total: Amount, percentages: [Amount; 4]) {
-  _ = check(element, total, percentages) catch Slip(_) { return }
+  _ = entry_of(element, total, percentages) catch Slip(_) { return }
 }
 
 // Tries every way to round each share down or up that makes the count, and returns the nearest.

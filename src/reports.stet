@@ -53,8 +53,7 @@ pub fn span_notes(notes: Notes, span: Str, date: Date) -> Text {
 const state_headings: List<Text> = ["Total", "Good", "Fair", "Poor", "Severe", "Health"]
 
 pub fn state_cells(states: States) -> List<Text> {
-  figures = states.rounded()
-  amounts = [figures.total, figures.good, figures.fair, figures.poor, figures.severe]
+  amounts = states.rounded().in_order()
   amounts.map(amount => amount.text()) + [health.of_element(states).text()]
 }
 

@@ -8,7 +8,7 @@ import ./percentages
 
 // Writes an entry as it would be typed.
 pub fn line_for(entry: Entry) -> Text {
-  amounts = [entry.total, entry.good, entry.fair, entry.poor, entry.severe]
+  amounts = entry.figures().in_order()
   "{entry.element.code} " + amounts.map(amount => short(amount)).join(" ")
 }
 
