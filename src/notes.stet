@@ -11,6 +11,9 @@ pub fn Note.is_about(self, span: Str, element: Element) -> Bool {
   @span == span and @entry.element == element
 }
 
+// As in "Span 1: 12 concrete-deck".
+pub fn Note.label(self) -> Text { "Span {@span}: {@entry.element.label()}" }
+
 pub fn Note.part(self) -> Part { Part { element: @entry.element, states: States.of(@entry) } }
 
 // Whether no two of these notes are about the same element of the same span.

@@ -8,19 +8,10 @@ import ./notes { Note, Notes }
 import ./owner { Policy }
 import ./reports
 
-// Returns the years from the start that a summary shows: every `step`, and the last.
-pub fn milestones(horizon: Horizon, step: Int) -> List<Int> {
-  require step > 0
-
-  var shown = List<Int>()
-  for ahead in 0..horizon by step { shown.push(ahead) }
-  shown + [horizon]
-}
-
 fn spread_table(years: [Snapshot], start: Date, horizon: Horizon) -> Text {
   var rows = List<List<Text>>()
   for element in reports.elements_in(years[0].parts) {
-    for ahead in milestones(horizon, 10) {
+    for ahead in reports.milestones(horizon, 10) {
       name = if ahead == 0 { "{element.label()}, {element.unit().symbol}" } else { "" }
       names: List<Text> = [name, "{start.year + ahead}"]
       rows.push(names + reports.state_cells(health.pool(years[ahead].parts, element)))
@@ -32,7 +23,7 @@ fn spread_table(years: [Snapshot], start: Date, horizon: Horizon) -> Text {
 
 fn index_table(years: [Snapshot], start: Date, policy: Policy, horizon: Horizon) -> Text {
   var rows: List<List<Text>> = [["Year", "Health index"]]
-  for ahead in milestones(horizon, 5) {
+  for ahead in reports.milestones(horizon, 5) {
     rows.push(["{start.year + ahead}", "{reports.index_of(years[ahead].parts, policy.weights)}"])
   }
 
@@ -53,7 +44,7 @@ fn repair_line(note: Note, own: NoteForecast, start: Date, policy: Policy) -> Te
     none => "doesn't fall below {limit} by {own.first + own.years.size - 1}"
   }
 
-  "Span {note.span}: {note.entry.element.label()} {verdict}\n"
+  "{note.label()} {verdict}\n"
 }
 
 fn aged_line(notes: Notes, start: Date) -> Text {
@@ -98,7 +89,7 @@ pub fn of_note(note: Note, start: Date, policy: Policy, horizon: Horizon) -> Tex
     rows.push(names + reports.state_cells(year.parts[0].states))
   }
 
-  var text = "Span {note.span}: {element.label()}, from the session of {note.entered}\n"
+  var text = "{note.label()}, from the session of {note.entered}\n"
   text += reports.state_table(["Year", "Unit"], rows)
   if has_repair_line(element, policy) { text += repair_line(note, own, start, policy) }
   if note.entered != start { text += "This note was carried over from {note.entered}\n" }

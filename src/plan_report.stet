@@ -4,7 +4,6 @@ import unicode
 import ./forecast { Horizon }
 import ./health { Part }
 import ./notes { Note, Notes }
-import ./outlook
 import ./owner { Policy }
 import ./plan { Budget, Job, Round }
 import ./reports
@@ -33,7 +32,7 @@ fn index_table(
 ) -> Text {
   unrepaired = forecast.run(notes, policy.tables, first, first + horizon)
   var rows: List<List<Text>> = [["Year", "Without repairs", "With repairs"]]
-  for ahead in outlook.milestones(horizon, 5) {
+  for ahead in reports.milestones(horizon, 5) {
     without = reports.index_of(unrepaired[ahead].parts, policy.weights)
     repaired = reports.index_of(rounds[ahead].parts, policy.weights)
     rows.push(["{first + ahead}", "{without}", "{repaired}"])
@@ -43,8 +42,7 @@ fn index_table(
 }
 
 fn waiting_line(note: Note, job: Job, last: Int) -> Text {
-  subject = "Span {note.span}: {note.entry.element.label()}"
-  "{subject} is still waiting in {last}, due in {job.due}, cost {job.cost}\n"
+  "{note.label()} is still waiting in {last}, due in {job.due}, cost {job.cost}\n"
 }
 
 fn no_cost_line(parts: [Part], policy: Policy) -> Text {

@@ -3,6 +3,7 @@ import time { Date }
 import unicode
 import ./elements { Element }
 import ./entries { Entry, short }
+import ./forecast { Horizon }
 import ./health { Part, Points, Weights }
 import ./notes { Note, Notes }
 import ./states { States }
@@ -29,7 +30,7 @@ fn quantities(entry: Entry) -> Text {
 
 // Shows any note that was replaced too, so that an entry on the wrong span can be put back.
 pub fn recorded(note: Note, replaced: Note?) -> Text {
-  line = "Span {note.span}: {note.entry.element.label()}, {quantities(note.entry)}\n"
+  line = "{note.label()}, {quantities(note.entry)}\n"
   if replaced is some(earlier) { line + "  was {quantities(earlier.entry)}\n" } else { line }
 }
 
@@ -61,6 +62,15 @@ pub fn state_cells(states: States) -> List<Text> {
 pub fn state_table(headings: List<Text>, rows: [List<Text>]) -> Text {
   alignments: List<unicode.Align> = [:left, :left, :right, :right, :right, :right, :right, :right]
   unicode.format_table([headings + state_headings] + rows, alignments)
+}
+
+// Returns the years from the start that a summary shows: every `step`, and the last.
+pub fn milestones(horizon: Horizon, step: Int) -> List<Int> {
+  require step > 0
+
+  var shown = List<Int>()
+  for ahead in 0..horizon by step { shown.push(ahead) }
+  shown + [horizon]
 }
 
 pub fn elements_in(parts: [Part]) -> List<Element> {
