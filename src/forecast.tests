@@ -1,12 +1,11 @@
-import time { Date }
 import ./entries { Amount, Figures }
 import ./health { Weights }
+import ./inputs
 
 // Returns a note that was entered in 2000.
 fn noted(element: Element, good: Amount, fair: Amount, poor: Amount, severe: Amount) -> Note {
   figures = Figures { total: good + fair + poor + severe, good, fair, poor, severe }
-  entered = Date.parse("2000-06-01") else panic("that's a date")
-  Note { span: "1", entered, entry: entries.check(element, figures) }
+  Note { span: "1", entered: inputs.date("2000-06-01"), entry: entries.check(element, figures) }
 }
 
 fn tables(element: Element, rows: [[Int; 4]; 4]) -> Map<Element, Table> {
@@ -50,21 +49,13 @@ fn Spread.next(self, rows: [[Int; 4]; 4]) -> Spread {
   (from_better + Spread.of(rows[2]) * @poor + Spread.of(rows[3]) * @severe) / 1000
 }
 
-// Cuts 1000 into a share for each state from `from` on.
-fn row(from: Int, cuts: [transitions.Thousandths; 3]) -> [Int; 4] {
-  var at = cuts
-  at.sort()
-  for index in 0..from { at[index] = 0 }
-  [at[0], at[1] - at[0], at[2] - at[1], 1000 - at[2]]
-}
-
 test "a forecast prints the textbook chain, keeps its total and never gains health" (
   start: [u32; 4],
-  cuts: [[transitions.Thousandths; 3]; 3],
+  cuts: inputs.Cuts,
 ) {
   hundredths = [Int(start[0]) + 1, Int(start[1]), Int(start[2]), Int(start[3])]
   amounts = hundredths.map(each => Amount.units(each))
-  rows = [row(0, cuts[0]), row(1, cuts[1]), row(2, cuts[2]), [0, 0, 0, 1000]]
+  rows = inputs.cut_table(cuts)
   deck = noted(:timber_deck, amounts[0], amounts[1], amounts[2], amounts[3])
 
   var model = Spread.of(hundredths) / 100, last_index: health.Points = 100

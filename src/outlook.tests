@@ -1,10 +1,10 @@
 // These tests type in a generated bridge and owner's file, and read the numbers back out of the
 // printed reports. The model is a textbook chain in floats, which shares no code with the program.
-import ./commands
 import ./entries { Amount }
 import ./health { Importance, Points }
 import ./transitions { Thousandths }
 import ./elements
+import ./inputs
 
 table Kind | code: Int | is_deck: Bool {
   deck     | 12        | true
@@ -21,55 +21,39 @@ type Age = Int where 0 <= it <= 15
 data Typed { span: Span, kind: Kind, hundredths: [u16; 4], age: Age, is_december: Bool }
 type Typing = List<Typed> where 1 <= it.size <= 8
 
-// Each of the first three rows of a table is 1000 cut in three places.
-data Terms { cuts: [[Thousandths; 3]; 3], importance: Importance, trigger_tenths: Thousandths? }
+data Terms { cuts: inputs.Cuts, importance: Importance, trigger_tenths: Thousandths? }
 data Owner { terms: [Terms; 4], trigger_tenths: Thousandths }
 
 fn Typed.amounts(self) -> [Int; 4] {
   [Int(@hundredths[0]) + 1, Int(@hundredths[1]), Int(@hundredths[2]), Int(@hundredths[3])]
 }
 
-fn Terms.row(self, from: Int) -> [Int; 4] {
-  if from == 3 { return [0, 0, 0, 1000] }
-
-  var at = @cuts[from]
-  at.sort()
-  for index in 0..from { at[index] = 0 }
-  [at[0], at[1] - at[0], at[2] - at[1], 1000 - at[2]]
-}
-
 fn Owner.policy(self) -> Policy {
-  var text = "trigger {Points.units(@trigger_tenths)}\n"
-  for kind in Kind.all {
+  inputs.typed_policy(@trigger_tenths, Kind.all.map(kind => {
     terms = @terms[Int(kind)]
-    if terms.trigger_tenths is some(own) { text += "trigger {kind.code} {Points.units(own)}\n" }
-    text += "importance {kind.code} {terms.importance}\ntable {kind.code}\n"
-    for from in 0..4 {
-      text += terms.row(from).map(share => "{share}").join(" ") + "\n"
+    inputs.Settings {
+      code: kind.code,
+      rows: inputs.cut_table(terms.cuts),
+      importance: terms.importance,
+      trigger_tenths: terms.trigger_tenths,
     }
-  }
-
-  owner.parse(text)
+  }))
 }
 
-fn inspected() -> Date { Date.parse("2000-06-01") else panic("that's a date") }
+fn inspected() -> Date { inputs.date("2000-06-01") }
 
 fn Typed.entered(self) -> Date {
   if @age == 0 and @is_december { return inspected() }
-  Date.parse("{2000 - @age}-{if @is_december { "12-31" } else { "01-01" }}")
-    else panic("that's a date")
+  inputs.date("{2000 - @age}-{if @is_december { "12-31" } else { "01-01" }}")
 }
 
 fn notes_of(typing: [Typed]) -> Notes {
-  var recorded = Notes.new()
-  for typed in typing {
-    amounts = typed.amounts().map(each => Amount.units(each))
-    line = "{typed.kind.code} {amounts.sum()} " + amounts.map(each => each.text()).join(" ")
-    :enter(entry) = commands.parse(line) else panic("that's an entry")
-    recorded.record(Note { span: "{typed.span}", entered: typed.entered(), entry })
-  }
-
-  recorded
+  inputs.typed_notes(typing.map(typed => inputs.Line {
+    span: "{typed.span}",
+    entered: typed.entered(),
+    code: typed.kind.code,
+    states: typed.amounts().map(each => Amount.units(each)),
+  }))
 }
 
 // Returns the last line that was typed for each element of each span, by span and then by code.
@@ -81,14 +65,14 @@ fn standing(typing: [Typed]) -> List<Typed> {
 
 // Returns a note's states once it has worn for this many years.
 fn Owner.worn(self, typed: Typed, years: Int) -> [F64; 4] {
-  terms = @terms[Int(typed.kind)]
+  rows = inputs.cut_table(@terms[Int(typed.kind)].cuts)
   var now = [0.0; 4]
   for state, amount in typed.amounts() { now[state] = F64(amount) / 100.0 }
 
   for _ in 0..years {
     var next = [0.0; 4]
     for from in 0..4 {
-      for to, share in terms.row(from) { next[to] += now[from] * F64(share) / 1000.0 }
+      for to, share in rows[from] { next[to] += now[from] * F64(share) / 1000.0 }
     }
 
     now = next

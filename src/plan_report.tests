@@ -1,9 +1,8 @@
 // These tests type in a generated bridge and owner's file, and compare the printed plan with a
 // model of the owner's rules, which shares no code with the program.
-import time { Date }
-import ./commands
 import ./entries { Amount }
 import ./health { Points }
+import ./inputs
 
 table Kind | code: Int | label: Str {
   deck     | 12        | "12 concrete-deck"
@@ -47,46 +46,36 @@ data Owner { terms: [Terms; 3], margin: Margin }
 
 fn Typed.amounts(self) -> [Int; 4] { [@counts[0] + 1, @counts[1], @counts[2], @counts[3]] }
 
-// Cuts ten tenths into a share for each state from `from` on.
-fn Terms.row(self, from: Int) -> [Int; 4] {
-  if from == 3 { return [0, 0, 0, 10] }
+fn Terms.rows(self) -> inputs.Rows {
+  var cuts: inputs.Cuts = [[0; 3]; 3]
+  for from, places in @cuts {
+    for at, tenths in places { cuts[from][at] = 100 * tenths }
+  }
 
-  var at = @cuts[from]
-  at.sort()
-  for index in 0..from { at[index] = 0 }
-  [at[0], at[1] - at[0], at[2] - at[1], 10 - at[2]]
+  inputs.cut_table(cuts)
 }
 
 fn Owner.policy(self) -> Policy {
-  var text = "trigger {Points.units(1000 - @margin)}\n"
-  for kind in Kind.all {
+  inputs.typed_policy(1000 - @margin, Kind.all.map(kind => {
     terms = @terms[Int(kind)]
-    if terms.margin is some(own) { text += "trigger {kind.code} {Points.units(1000 - own)}\n" }
-    if not terms.has_no_cost {
-      prices = terms.prices.map(quarters => Amount.units(25 * quarters).text())
-      text += "cost {kind.code} {prices.join(" ")}\n"
+    prices = terms.prices.map(quarters => Amount.units(25 * quarters))
+    inputs.Settings {
+      code: kind.code,
+      rows: terms.rows(),
+      importance: terms.importance,
+      trigger_tenths: terms.margin.map(own => 1000 - own),
+      prices: if terms.has_no_cost { none } else { prices },
     }
-
-    text += "importance {kind.code} {terms.importance}\ntable {kind.code}\n"
-    for from in 0..4 {
-      text += terms.row(from).map(share => "{100 * share}").join(" ") + "\n"
-    }
-  }
-
-  owner.parse(text)
+  }))
 }
 
 fn notes_of(typing: [Typed]) -> Notes {
-  var recorded = Notes.new()
-  for typed in typing {
-    amounts = typed.amounts()
-    line = "{typed.kind.code} {amounts.sum()} " + amounts.map(each => "{each}").join(" ")
-    :enter(entry) = commands.parse(line) else panic("that's an entry")
-    entered = Date.parse("{first - typed.age}-12-31") else panic("that's a date")
-    recorded.record(Note { span: typed.span.title, entered, entry })
-  }
-
-  recorded
+  inputs.typed_notes(typing.map(typed => inputs.Line {
+    span: typed.span.title,
+    entered: inputs.date("{first - typed.age}-12-31"),
+    code: typed.kind.code,
+    states: typed.amounts().map(count => Amount.units(100 * count)),
+  }))
 }
 
 // A note as the model carries it through the years.
@@ -109,8 +98,8 @@ fn Member.inspect(edit self, year: Int) {
 
 fn Member.wear_into(edit self, year: Int) {
   var next: [i128; 4] = [0; 4]
-  for from in 0..4 {
-    for to, share in @terms.row(from) { next[to] += @now[from] * share / 10 }
+  for from, row in @terms.rows() {
+    for to, share in row { next[to] += @now[from] * share / 1000 }
   }
 
   @now = next
