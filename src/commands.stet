@@ -94,7 +94,7 @@ fn parse_entry(words: [Str]) -> Entry {
   if not is_in_percentages { return entries.check(element, figures) }
 
   // A slip says that the whole line could be read, so a mix is looked for only after that.
-  if states.any(word => percentages.lacks_its_sign(word)) { fail Slip.mixed }
+  if percentages.has_a_quantity(states, figures.states()) { fail Slip.mixed }
   percentages.check(element, figures)
 }
 
@@ -106,14 +106,19 @@ fn suggests_one_element(word: Str) -> Bool {
   true
 }
 
-// Whether a line that was refused as an entry was likely meant as one. It's a guess, so it only
-// chooses how to word the refusal.
-fn looks_like_entry(words: [Str]) -> Bool {
+// Whether a line that's no other command is read as an entry. Every entry that's accepted has to
+// pass this, and does, since it has five numbers.
+fn is_read_as_entry(words: [Str]) -> Bool {
   [first, ..] = words else return false
   if elements.exact_match(first) is not none { return true }
 
   numbers = words.count(word => word.trim_suffix("%").to_float() is not none)
-  numbers >= 5 or numbers >= 3 and (first.to_int() is not none or suggests_one_element(first))
+  numbers >= 5 or looks_like_broken_entry(first, numbers)
+}
+
+// A line with fewer than five numbers is refused either way, so this guess only words the refusal.
+fn looks_like_broken_entry(first: Str, numbers: Int) -> Bool {
+  numbers >= 3 and (first.to_int() is not none or suggests_one_element(first))
 }
 
 fn parse_horizon(word: Str) -> Horizon {
@@ -153,9 +158,7 @@ pub fn parse(line: Str) -> Command {
     ("plan", []) => :plan(none)
     ("plan", [budget]) => :plan(parse_budget(budget))
     ("plan", _) => fail Mistake.usage(plan_form)
-    else => :enter(parse_entry(words) catch mistake {
-      if looks_like_entry(words) { fail mistake }
-      fail NotUnderstood { word: first }
-    })
+    _ if is_read_as_entry(words) => :enter(parse_entry(words))
+    else => fail NotUnderstood { word: first }
   }
 }

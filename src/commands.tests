@@ -35,6 +35,13 @@ test "a line that's refused is called an entry only if it looks like one" {
   expect refusal(line) == "'{line.cut(' ').0}' isn't a command; type help to list them"
 }
 
+test "however an entry's numbers are written, it's read as an entry" {
+  total = each("8.", "+8", "08", "8.000")
+  zero = each("0.", ".0", "-0", "+.0")
+  expect parse("elast {total} {total} {zero} {zero} {zero}") == parse("310 8 8 0 0 0")
+  expect parse("elast {total} +100.% {zero}% {zero}% {zero}") == parse("310 8 8 0 0 0")
+}
+
 test "a quantity is never rounded or guessed at" {
   word = each("1O", "1e1", "9.999", "1,5", "-", ".")
   expect refusal("12 10 {word} 0 0 0")

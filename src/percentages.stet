@@ -5,8 +5,11 @@ import ./entries { Amount, Entry, Figures, Slip }
 // Reads a percentage, with or without its %.
 pub fn read(word: Str) -> Amount? { entries.read_amount(word.trim_suffix("%")) }
 
-// Whether this word is a quantity that can't be among percentages. Only a 0 may go without its %.
-pub fn lacks_its_sign(word: Str) -> Bool { not word.ends_with("%") and read(word) != 0 }
+// Whether any of these words, which were read as `amounts`, is a quantity and not a percentage.
+// Only a 0 may go without its %.
+pub fn has_a_quantity(words: [Str], amounts: [Amount]) -> Bool {
+  any at, word in words { amounts[at] != 0 and not word.ends_with("%") }
+}
 
 // The least that a quantity of this element can change by, in hundredths.
 spec fn step(element: Element) -> Int {

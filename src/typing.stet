@@ -50,7 +50,7 @@ fn Draft.could_be_percentages(self) -> Bool {
   ended = if @is_mid_word { @states[..@states.size - 1] } else { @states[..] }
   amounts = @states.filter_map(word => percentages.read(word))
   amounts.size == @states.size
-    and not ended.any(word => percentages.lacks_its_sign(word))
+    and not percentages.has_a_quantity(ended, amounts)
     and can_make(100, amounts)
 }
 
