@@ -38,9 +38,9 @@ Entries:
 Spans:
 - Span names ignore case, the kind of space, invisible characters and a whole number's leading zeros. If a
   saved session already has both `1` and `01`, they stay two spans until one's notes are removed.
-- A new span's name is refused if it has a `#` anywhere, or five words that begin with a digit from 0 to 9. A
-  span that's saved under such a name can be chosen and changed. If its last note is removed, it takes entries
-  for as long as it stays chosen.
+- A new span's name is refused if it has a `#` anywhere, or five words that begin with a digit from 0 to 9. Any
+  kind of space ends such a word, and invisible characters are ignored. A span that's saved under such a name can
+  be chosen and changed. If its last note is removed, it takes entries for as long as it stays chosen.
 - Numbered spans are listed first, in order. A span exists while it has a note.
 
 Reading lines:
@@ -54,8 +54,8 @@ Reading lines:
 - At a terminal, a paste stops at the first line that can't be done, or whose menu is closed with no choice.
 
 Sessions:
-- A session is a day on which the notes changed, in local time. Only the latest can be changed, an earlier
-  `--date` shows the notes as they stood then, and a future `--date` is refused.
+- A session's day is in local time. Only the latest session can be changed, an earlier `--date` shows the notes
+  as they stood then, and a future `--date` is refused.
 - A run that goes on past midnight keeps the date on which it began, and still can't change a session that was
   after today then.
 - A saved session is refused as damaged, and never replaced, if an entry in it wouldn't be accepted, an
@@ -64,8 +64,6 @@ Sessions:
 - Past sessions are totaled with the importance that's given now.
 
 Health and forecasts:
-- In the health index, good, fair, poor and severe count as 1, 2/3, 1/3 and 0. Each element type is pooled
-  over the spans in question, and the index is the mean of the types' health, weighted by importance.
 - Health is rounded to the nearest tenth. A note that's exactly at its trigger isn't below it.
 - An element has at most one cost and one trigger of its own.
 - A forecast ends 30 years after the latest session's year, unless `years` sets 1 to 1000 for this run.

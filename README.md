@@ -1,21 +1,123 @@
 # Bridge element condition rollup
 
-Takes an inspector's element notes a line at a time, catches entry slips, totals each span and the
-whole bridge with a health index, forecasts when each deck falls below the repair trigger, and plans the
-repairs within a yearly budget.
+This is a terminal program for bridge inspectors. You enter what you found on each span of a bridge, and it
+catches figures that don't add up. It then totals the bridge, forecasts how it will wear, and plans its repairs
+within a yearly budget.
 
-    stet build
-    tmp/main tmp/mill-road < example/notes.txt
-    printf 'rollup\nforecast\n' | tmp/main tmp/mill-road --owner example/owner.txt
-    tmp/main tmp/mill-road --owner example/owner.txt
+## Terms
+- An **element** is a kind of part, such as a concrete deck or a steel girder. Each has a code, such as 12, and
+  is measured in square meters, in meters or, for bearings, by count.
+- A **condition state** says how worn some of an element is. The four states are good, fair, poor and severe.
+- A **note** is what was found on one element of one span: its total quantity, and how much of that is in each
+  state. The line that you type for it is an **entry**. So `12 320 224 80 16 0` is 320 m2 of concrete deck, of
+  which 224 are good, 80 fair, 16 poor and none severe.
+- A **session** is all of a bridge's notes as they stood at the end of a day on which they changed. Each is a
+  file in the bridge's folder. The next session starts from it, and carries over any note that isn't entered again.
+- **Health** is a score from 0 to 100, in which what's good counts in full, fair as two thirds, poor as one third
+  and severe as nothing. The **health index** of a span or a bridge is the mean of its elements' health, weighted
+  by their importance. For a bridge, each element is first added up over the spans.
+- The bridge's owner gives a **transition table** for each element, which says how it wears in a year, and a
+  **trigger**, which is the health below which a note needs repair.
 
-The first argument is the folder that keeps one bridge's sessions. Each entry is saved as it's accepted,
-and the next session starts from those notes. `--date 2026-10-05` dates a session that's typed up later.
-A note that isn't entered again is carried over, and a forecast ages it from the year in which it was
-entered.
+## An example, from notes to a plan
+Run `stet build` first, which writes the program to tmp/main. Its first argument is the folder that keeps one
+bridge's sessions, and this example starts with no such folder. `--date` gives the day of the inspection, so
+these commands print the same on any day. Leave it out for an inspection that's made today.
 
-The last command above prompts for lines. An entry is an element, its total, and its good, fair, poor and
-severe quantities. `help` lists the other commands.
+First enter [the sample notes](example/notes.txt). Each entry is saved as it's accepted.
+
+    $ tmp/main tmp/mill-road --date 2026-05-04 < example/notes.txt
+    Session of 2026-05-04, the first for this bridge.
+    Span 1 has no notes yet.
+    Span 1: 12 concrete-deck, 320.5 m2: good 280, fair 35.5, poor 5, severe 0
+    Span 1: 107 steel-girder, 120 m: good 100, fair 20, poor 0, severe 0
+    Span 1: 300 strip-seal-joint, 11 m: good 6, fair 4, poor 1, severe 0
+    Span 1: 310 elastomeric-bearing, 8 each: good 7, fair 1, poor 0, severe 0
+    Span 1: 330 metal-railing, 60 m: good 55, fair 5, poor 0, severe 0
+    Span 2 has no notes yet.
+    Span 2: 12 concrete-deck, 410 m2: good 250, fair 120, poor 35, severe 5
+    Span 2: 107 steel-girder, 152 m: good 140, fair 10, poor 2, severe 0
+    Span 2: 310 elastomeric-bearing, 8 each: good 6, fair 1, poor 1, severe 0
+    Span 2: 330 metal-railing, 76 m: good 70, fair 6, poor 0, severe 0
+
+`rollup` totals each span and the whole bridge, with the quantities as they were inspected. `--owner` names
+[the owner's file](example/owner.txt), which has the tables, triggers, importance and prices.
+
+    $ echo rollup | tmp/main tmp/mill-road --date 2026-05-04 --owner example/owner.txt
+    Session of 2026-05-04, starting from 9 notes of 2026-05-04.
+    Span 1: health index 94.1
+    Element                  Unit   Total    Good   Fair  Poor  Severe  Health
+    12 concrete-deck         m2    320.50  280.00  35.50  5.00    0.00    95.3
+    107 steel-girder         m     120.00  100.00  20.00  0.00    0.00    94.4
+    300 strip-seal-joint     m      11.00    6.00   4.00  1.00    0.00    81.8
+    310 elastomeric-bearing  each    8.00    7.00   1.00  0.00    0.00    95.8
+    330 metal-railing        m      60.00   55.00   5.00  0.00    0.00    97.2
+
+    Span 2: health index 90.5
+    Element                  Unit   Total    Good    Fair   Poor  Severe  Health
+    12 concrete-deck         m2    410.00  250.00  120.00  35.00    5.00    83.3
+    107 steel-girder         m     152.00  140.00   10.00   2.00    0.00    96.9
+    310 elastomeric-bearing  each    8.00    6.00    1.00   1.00    0.00    87.5
+    330 metal-railing        m      76.00   70.00    6.00   0.00    0.00    97.4
+
+    Whole bridge: health index 91.8
+    Element                  Unit   Total    Good    Fair   Poor  Severe  Health
+    12 concrete-deck         m2    730.50  530.00  155.50  40.00    5.00    88.6
+    107 steel-girder         m     272.00  240.00   30.00   2.00    0.00    95.8
+    300 strip-seal-joint     m      11.00    6.00    4.00   1.00    0.00    81.8
+    310 elastomeric-bearing  each   16.00   13.00    2.00   1.00    0.00    91.7
+    330 metal-railing        m     136.00  125.00   11.00   0.00    0.00    97.3
+
+`forecast` wears each note from the year in which it was entered, and assumes no repairs. It gives the year in
+which each deck first falls below its trigger, which is that note's **repair year**. `years` sets how far ahead
+a forecast or a plan looks.
+
+    $ printf 'years 10\nforecast\n' | tmp/main tmp/mill-road --date 2026-05-04 --owner example/owner.txt
+    Session of 2026-05-04, starting from 9 notes of 2026-05-04.
+    Forecasts now look 10 years ahead.
+    Whole bridge, from the session of 2026-05-04
+    Element                        Year   Total    Good    Fair    Poor  Severe  Health
+    12 concrete-deck, m2           2026  730.50  530.00  155.50   40.00    5.00    88.6
+                                   2036  730.50  317.33  227.15  111.48   74.54    69.3
+    107 steel-girder, m            2026  272.00  240.00   30.00    2.00    0.00    95.8
+                                   2036  272.00  176.98   74.49   16.61    3.92    85.4
+    300 strip-seal-joint, m        2026   11.00    6.00    4.00    1.00    0.00    81.8
+                                   2036   11.00    1.67    2.42    2.20    4.71    36.5
+    310 elastomeric-bearing, each  2026   16.00   13.00    2.00    1.00    0.00    91.7
+                                   2036   16.00   10.09    4.01    1.44    0.46    82.8
+    330 metal-railing, m           2026  136.00  125.00   11.00    0.00    0.00    97.3
+                                   2036  136.00   92.18   35.56    6.93    1.33    86.9
+
+    Year  Health index
+    2026          91.8
+    2031          83.8
+    2036          76.2
+
+    Span 1: 12 concrete-deck doesn't fall below the repair trigger of 70.0 by 2036
+    Span 1: 300 strip-seal-joint falls below the repair trigger of 50.0 in 2033
+    Span 2: 12 concrete-deck falls below the repair trigger of 70.0 in 2033
+
+`plan` says what to repair and when. A budget of 3000 a year pays for the joint, but not for span 2's deck.
+
+    $ printf 'years 10\nplan 3000\n' | tmp/main tmp/mill-road --date 2026-05-04 --owner example/owner.txt
+    Session of 2026-05-04, starting from 9 notes of 2026-05-04.
+    Forecasts now look 10 years ahead.
+    Repair plan from 2026 to 2036, with 3000 a year
+    Year  Span  Element                Due  Health  Cost
+    2033  1     300 strip-seal-joint  2033    47.9  1445
+    Total cost: 1445
+
+    Year  Without repairs  With repairs
+    2026             91.8          91.8
+    2031             83.8          83.8
+    2036             76.2          80.0
+
+    Span 2: 12 concrete-deck is still waiting in 2036, due in 2033, cost 38268
+    No cost is given for 330 metal-railing
+
+## Entering notes
+At a terminal, with nothing piped in, the program prompts for lines. Choose a span, and then type an entry for
+each of its elements. `help` lists the other commands.
 
     > span 3
     Span 3 has no notes yet.
@@ -56,7 +158,7 @@ refuses entries and removals.
   is a year later, in thousandths.
 - `importance ELEMENT N` is from 1 to 1000. The defaults are girders 10, decks 8, bearings 4, joints 2
   and railings 1.
-- `trigger HEALTH` is the health below which a note is due for repair. The default is 60.
+- `trigger HEALTH` sets the general trigger, which applies to each note by itself. The default is 60.
 - `trigger ELEMENT HEALTH` gives an element its own trigger, which outranks the general one. Forecasts then
   give its repair year, as they do a deck's.
 - `cost ELEMENT FAIR POOR SEVERE` is the price of making one unit in each of those states good, from 0 to
@@ -65,23 +167,7 @@ refuses entries and removals.
 ## Planning repairs
 `plan` has no limit on money, and `plan BUDGET` has a yearly budget, a whole number from 0 to
 1000000000000. A plan covers the whole bridge, from the year of the run's date to `years` later. It saves
-nothing, and a forecast still assumes no repairs. This is the sample bridge, entered and planned in 2026:
-
-    > years 10
-    Forecasts now look 10 years ahead.
-    > plan 3000
-    Repair plan from 2026 to 2036, with 3000 a year
-    Year  Span  Element                Due  Health  Cost
-    2033  1     300 strip-seal-joint  2033    47.9  1445
-    Total cost: 1445
-
-    Year  Without repairs  With repairs
-    2026             91.8          91.8
-    2031             83.8          83.8
-    2036             76.2          80.0
-
-    Span 2: 12 concrete-deck is still waiting in 2036, due in 2033, cost 38268
-    No cost is given for 330 metal-railing
+nothing.
 
 - Each note wears from its own year. It's due while its element has a cost and its printed health is below
   its trigger. Due is the year since which it has been below, and Health is before the repair.
@@ -101,84 +187,58 @@ nothing, and a forecast still assumes no repairs. This is the sample bridge, ent
 - The default importance and trigger are guesses, for the owner to check. The owner should check the
   element codes too, against the AASHTO manual.
 - A small percentage of a few bearings can come to none, so `310 8 95% 0 0 5%` enters all 8 as good.
+- `span 1:` is another span than `span 1`, and a remark such as `Span looks fine` starts a span.
+- An entry that's made without `--date` locks out earlier dates until that day's file is deleted.
+- If `--owner` or `--date` is given twice, the last counts.
+- `trigger 12`, with its health forgotten, sets the general trigger.
+- A paste that stops drops its later lines, and `remove` doesn't show the quantities that it removed.
+- Piping in thousands of entries is slow.
 - A point is always a decimal point, so `1.500` is 1.5.
 - If the output is closed early, as by `| head`, the run ends, and later lines aren't entered.
 
 ## What's proved
-The proofs cover the calculations and the order of saving. What's around them is only tested: reading lines
-and files into numbers, handing a calculation the right notes, years and owner's settings, and printing its
-results in the right rows. Nor do the proofs rule out an overflow, which would stop the program.
+The proofs cover the calculations and the order of saving, for every input. They don't cover the code around
+those, and they don't rule out an overflow, which would stop the program.
 
-Entries and tables:
-- An entry in quantities is accepted exactly when no state is negative, the states sum to the total, the
-  total is above 0 and at most a billion, and bearings are whole.
-- An entry in percentages is accepted exactly when none is negative, they make 100, and the element may have
-  that total. A state at 0% gets nothing.
-- Percentages become quantities that sum to the total. Each is less than a hundredth, or one bearing, from
-  its exact share. That it's the nearest split, and that a tie goes to the worse state, are only tested.
-- A word picks an element only if it's that element's code, its name, or an unbroken part of its name and of
-  no other. That every such word is accepted is only tested.
-- A table is accepted exactly when each row has no negative share, sums to 1000 and moves nothing to a
-  better state.
-
-Totals and forecasts:
-- An element's total over several spans is the sum of those spans, state by state.
-- The four states, as rounded for printing, add up to the total. Each is less than 0.01 from its quantity.
-- Each forecast year is the year before times that element's own table, to within three trillionths of a
-  unit in each state. It keeps each element's total exactly, and moves none of it to a better state.
-- A note is worn once for each calendar year since it was entered. No other note changes its forecast
-  quantities, and nor does the year in which the forecast starts.
-- The health index is from 0 to 100, and never rises from one forecast year to the next.
-- A note's repair year is the first in which its health, rounded to a tenth as it's printed, is below the
-  trigger.
-
-Plans:
-- By the end of any year, a plan has spent no more than its budgets so far. Every note that's still due
-  costs more than the money that's left, and with no limit, none is still due.
-- A plan repairs only notes that are due, and makes each wholly good.
-- A repair costs that year's quantities times their prices, rounded once, with a half going up. That a
-  repair is listed and paid for just once is only tested.
-- In a plan, every note keeps its total exactly, and the index rises only in a year with a repair.
-- With no limit, a note with a cost is first repaired in its repair year, or in the plan's first year if
-  that's later. If it has no repair year by the plan's end, it isn't repaired.
-- The order in which notes are tried, the Due and Health columns, and the list of waiting notes are only
-  tested. So with a budget, it isn't proved that the money goes to the most important notes first.
-
-Notes and saving:
-- A span never has two notes on one element. Entering or removing a note leaves all the others as they were.
-  That "North" and "north", or "1" and "01", are the same span is only tested.
-- An entry or a removal is confirmed only after a save has succeeded, and the program writes no other file.
-- With no `--date`, a run's date is no earlier than any session that it finds at the start. No command saves
-  a session that's dated after today. Working out today's date, and handing it to the commands, are only tested.
-- Nothing is saved if a later session was found, or if the earlier notes couldn't be read.
-- That the right sessions are found, that the right notes go into the right file, and that two runs at once
-  take turns are only tested. So it isn't proved that a note is never lost.
+- An entry is accepted exactly when no state is negative, the states sum to the total, the total is above 0 and
+  at most a billion, and bearings are whole.
+- With such a total, percentages are accepted exactly when none is negative and they make 100. Each state then
+  gets its share to within a hundredth or one bearing, and a state at 0% gets nothing.
+- A word picks an element only if it's that element's code, its name, or an unbroken part of that name alone.
+- A span never has two notes on one element, and entering or removing a note leaves the others as they were.
+- A table is accepted exactly when each row has no negative share, sums to 1000 and moves nothing to a better state.
+- An element's total is the sum of its spans, and its four states still add up when they're rounded for printing.
+- A forecast wears each note by its element's table, once for each year since it was entered, and no other note
+  has a say. Each year's step is right to within three trillionths of a unit in each state.
+- Forecasts and plans keep every note's total exactly.
+- The health index is from 0 to 100, and never rises from one year to the next without a repair.
+- A note's repair year is the first in which its rounded health is below the trigger. With no limit on money, a
+  note that has a cost is first repaired then, or in the plan's first year if that's later.
+- A plan repairs only notes that are due, makes each wholly good, and prices it as described above. It never
+  spends more than its budgets so far, and leaves no note due that the remaining money would cover.
+- An entry or a removal is confirmed only after it's saved, and the program writes no other file. Nothing is saved
+  if a later session was found, if the earlier notes couldn't be read, or under a date after today.
+- With no `--date`, a run's date is no earlier than any session that it finds.
 
 ## What's only tested
-- On generated bridges and owners' files, with notes of different ages, the printed rollup and both kinds
-  of forecast match a floating-point Markov chain and a plain formula for the index: quantities to within
-  0.01, and health to the nearest tenth. The repair year agrees with the health that's printed.
-- On small generated bridges, with and without a budget, a plan's printed repairs, total and waiting notes
-  match an exact model, and its indexes match to the nearest tenth. A plan starts in the run's year, and
-  leaves the saved sessions and the forecast as they were.
-- As other notes come and go over the years, a deck's printed quantities and repair year stay the same.
-- The default importance, trigger and horizon, that every report uses the owner's settings, and that
-  reports say when notes were carried over or aged.
-- Each element's code, name, group and unit stay as they are. Nobody has checked them against the manual.
-- Notes survive from session to session, a crash, a power loss, a failing disk and two runs at once.
-- Piped or pasted, the entries after a garbled `span` line don't land on the span before. A name with a `#`
-  or an entry in it reaches a span that's saved so, and adds none.
-- On generated piped runs, an entry replaces the notes of earlier runs, and never one of its own run.
-- A remark that begins with a command's word doesn't end a piped run.
-- Piped input and the owner's file read the same with any mix of CR, LF and CR LF.
-- Element search, the line editor and the menu. After each space, an entry is red exactly if its
-  quantities or percentages can no longer come out right.
-- A mix of percentages and quantities is refused, and an entry in percentages is saved just as its
-  quantities would be.
-- A 200-span viaduct with the largest quantities is forecast for 1000 years, also from notes that are 2020
-  years old. It's planned for as long at the highest prices, with every note repaired in every year.
+- Everything around the calculations is only tested. That includes reading lines and files, working out today's
+  date, giving each calculation the right notes and settings, and printing its results. Rollups, forecasts and plans
+  of generated bridges are compared with separate models, and the example above is run as it's shown.
+- It isn't proved that a note is never lost. Tests show that notes survive later sessions, a crash, a power loss, a
+  failing disk and two runs at once.
+- It isn't proved that a budget goes to the most important notes first. That order is tested, as are the Due and
+  Health columns, the list of waiting notes, and that each repair is listed and paid for once.
+- Tests show that percentages are split in the nearest way, and that every unbroken part of just one name picks
+  its element.
+- Tests show which names are the same span, that entries after a garbled `span` line don't land on the span before,
+  and that a piped run never replaces its own entries.
+- The line editor, the menu, the search for elements and the default settings are only tested. So is a 200-span
+  viaduct with the largest quantities, which is forecast and planned for 1000 years.
 
-## What's checked as it runs
-A saved session is checked whenever it's read: each entry, one note on each element of a span, that no note
-is dated after the session, and that each span's name could be typed and isn't also there in another case.
-Arithmetic is checked for overflow.
+A saved session is also checked whenever it's read, and is refused if it's damaged. Arithmetic is checked for
+overflow as it runs.
+
+## For programmers
+`stet prove` checks the proofs, and `stet test --scripts` runs the tests. Those of the whole program are in
+src/scenes, with a file for each subject. [NOTES.md](NOTES.md) has the rules that must always hold, and the details
+that this page leaves out.

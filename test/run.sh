@@ -1,5 +1,5 @@
 #!/bin/sh
-# Takes README.md's example through the built program, $PROGRAM, in an empty folder.
+# Takes the sample bridge through the built program, $PROGRAM, in an empty folder.
 set -e
 example=$(dirname "$0")/../example
 
